@@ -1,0 +1,22 @@
+# Notes
+
+## Open questions about the spec
+- **How thin is thin?** The spec gives no limit, so each run has to state one. A wall that is exactly
+  at the limit isn't thin.
+- **What if one scan lost contact where another has a valid reading?** The valid reading is kept, and
+  the place needs no further scan. Otherwise a rescan could never clear an area.
+- **How large is a cell?** The spec doesn't say, and a fixed size would mix a lost reading with its
+  healthy neighbors. So the grid has a line wherever a reading's edge falls, and cells vary in size.
+- **Do cells that meet only at a corner touch?** Yes, so a diagonal groove is one patch.
+- **Which metal should have been scanned?** All the way around the pipe, from the first scanned
+  position along it to the last. Any gap in that stretch needs another scan.
+
+## Rules that must always hold
+1. Where valid readings overlap, the map shows the thinnest.
+2. Lost contact is never shown as a thickness or as healthy metal. Every place without a valid
+   reading is listed for another scan.
+3. Every reading on the map names its source, and that scan really took it at that place.
+4. Every thin cell is in exactly one patch. A patch that crosses a scan's edge or the top of the pipe
+   is counted once, and patches that don't touch are counted apart.
+5. A damaged scan is refused, and no map is made from the others.
+6. A run never overwrites a scan, and never leaves half a map.
