@@ -1,0 +1,108 @@
+// Scans for the tests, and a writer for their files.
+import crc
+import ./scan { Count, Direction, Length, Reading, Scan, Travel }
+
+pub fn travel(direction: Direction, spacing: Length, count: Count) -> Travel {
+  Travel { direction, spacing, count }
+}
+
+// Makes a scan from a drawing. Each string is a line that runs clockwise, and the lines go
+// downstream. A digit is a thickness in millimeters, and an x is lost contact.
+pub fn drawn(
+  lines: [Str],
+  along: i32 = 0,
+  around: u16 = 0,
+  spacing: Length = 10,
+  circumference: Length = 60,
+) -> Scan {
+  var readings = List<Reading>()
+  for line in lines {
+    for mark in line.bytes {
+      readings.push(if mark == 'x' { :lost(:no_coupling) } else { :valid(u16(mark - '0') * 100) })
+    }
+  }
+
+  Scan {
+    circumference,
+    origin_along: along,
+    origin_around: around,
+    samples: travel(:clockwise, spacing, lines[0].size),
+    lines: travel(:downstream, spacing, lines.size),
+    readings,
+  }
+}
+
+// A small scan for generated tests. The few values make overlaps, ties and wrapping common.
+pub data Sketch {
+  along: Offset,
+  around: Position,
+  sweeps_around: Bool,
+  on_along: Steps,
+  on_around: Steps,
+  marks: [Mark; 16],
+}
+
+pub type Offset = Int where -4 <= it <= 4
+pub type Position = Int where 0 <= it <= 12
+pub type Few = Int where 1 <= it <= 4
+pub type Girth = Int where 1 <= it <= 13
+pub data Steps { is_forward: Bool, spacing: Few, count: Few }
+
+pub table Mark | reading: Reading {
+  thick        | :valid(900)
+  no_coupling  | :lost(:no_coupling)
+  thin         | :valid(499)
+  at_limit     | :valid(500)
+  hole         | :valid(0)
+  no_echo      | :lost(:no_echo)
+  probe_lifted | :lost(:probe_lifted)
+}
+
+pub fn Sketch.scan(self, circumference: Girth) -> Scan {
+  along = travel(
+    if @on_along.is_forward { :downstream } else { :upstream },
+    @on_along.spacing,
+    @on_along.count,
+  )
+
+  around = travel(
+    if @on_around.is_forward { :clockwise } else { :counterclockwise },
+    min(@on_around.spacing, circumference),
+    @on_around.count,
+  )
+
+  Scan {
+    circumference,
+    origin_along: i32(@along),
+    origin_around: u16(@around % circumference),
+    samples: if @sweeps_around { around } else { along },
+    lines: if @sweeps_around { along } else { around },
+    readings: @marks[..along.count * around.count].map(mark => mark.reading),
+  }
+}
+
+pub fn with_checksum(take body: List<u8>) -> List<u8> {
+  body.put_le32(crc.crc32(0, body))
+  body
+}
+
+pub fn encode(source: Scan) -> List<u8> {
+  var body = copy "PWS1".bytes
+  body.put_le16(u16(source.circumference))
+  body.put_le32(u32.wrap(source.origin_along))
+  body.put_le16(source.origin_around)
+  for axis in [source.samples, source.lines] {
+    body.push(u8(Int(axis.direction)))
+    body.put_le16(u16(axis.spacing))
+    body.put_le16(u16(axis.count))
+  }
+
+  for reading in source.readings {
+    body.put_le16(match reading {
+      :valid(thickness) => thickness
+      :lost(loss) => loss.code
+    })
+  }
+
+  with_checksum(body)
+}
