@@ -25,6 +25,7 @@ pub table Direction | is_around: Bool | is_forward: Bool {
 
 pub type Length = Int where 1 <= it <= 0xffff
 pub type Count = Int where 1 <= it <= 0xffff
+pub type Step = Int where 0 <= it < 0xffff  // A line or a sample, counted from 0.
 
 // How the probe moved on one axis: `count` steps of `spacing` each.
 pub data Travel { direction: Direction, spacing: Length, count: Count }
@@ -41,3 +42,105 @@ pub data Scan {
     origin_around < circumference,
     (if samples.direction.is_around { samples.spacing } else { lines.spacing }) <= circumference,
     readings.size == samples.count * lines.count
+
+pub fn Scan.along(self) -> Travel {
+  if @samples.direction.is_around { @lines } else { @samples }
+}
+
+pub fn Scan.around(self) -> Travel {
+  if @samples.direction.is_around { @samples } else { @lines }
+}
+
+pub fn Scan.reading(self, line: Step, sample: Step) -> Reading {
+  require line < @lines.count, sample < @samples.count
+
+  @readings[line * @samples.count + sample]
+}
+
+// From `from` up to, but not including, `to`.
+pub data Span { from: Int, to: Int }
+
+pub fn Span.has(self, position: Int) -> Bool { @from <= position < @to }
+
+// A stretch around the pipe. `past_top` is empty unless it carries on over the top.
+pub data Arc { before_top: Span, past_top: Span }
+
+pub fn Arc.has(self, position: Int) -> Bool { @before_top.has(position) or @past_top.has(position) }
+
+// The rectangle of wall that one reading stands for.
+pub data Footprint { along: Span, around: Arc }
+
+// The lower end of a step, before any wrapping.
+fn Travel.start(self, origin: i32, step: Step) -> Int {
+  if @direction.is_forward { origin + step * @spacing } else { origin - (step + 1) * @spacing }
+}
+
+pub fn Scan.span_along(self, step: Step) -> Span {
+  from = @along().start(@origin_along, step)
+  Span { from, to: from + @along().spacing }
+}
+
+pub fn Scan.arc_around(self, step: Step) -> Arc {
+  claim every around in 0..@circumference {
+    result.has(around) == @passes(@around(), step, 0, around)
+  } by {
+    wrapping(@around().start(@origin_around, step), @around().spacing, @circumference, around)
+  }
+
+  from = @around().start(@origin_around, step).floor_mod(@circumference)
+  to = from + @around().spacing
+  Arc {
+    before_top: Span { from, to: min(to, @circumference) },
+    past_top: Span { from: 0, to: max(to - @circumference, 0) },
+  }
+}
+
+pub fn Scan.footprint(self, line: Step, sample: Step) -> Footprint {
+  claim every along: Int {
+    every around in 0..@circumference {
+      (result.along.has(along) and result.around.has(around))
+        == @covers(line, sample, along, around)
+    }
+  }
+
+  (step_along, step_around) = if @samples.direction.is_around {
+    (line, sample)
+  } else {
+    (sample, line)
+  }
+
+  Footprint { along: @span_along(step_along), around: @arc_around(step_around) }
+}
+
+// Whether a reading stands for the square millimeter whose lower corner is at (along, around). The
+// claims use this as the meaning of a scan's header, so it shares no code with `footprint`.
+pub spec fn Scan.covers(self, line: Int, sample: Int, along: Int, around: Int) -> Bool {
+  @passes(@lines, line, along, around) and @passes(@samples, sample, along, around)
+}
+
+// Whether the probe passes a position during one of its steps on an axis.
+pub spec fn Scan.passes(self, travel: Travel, step: Int, along: Int, around: Int) -> Bool {
+  covered = step * travel.spacing
+  match travel.direction {
+    :downstream => 0 <= along - @origin_along - covered < travel.spacing
+    :upstream => 0 <= @origin_along - 1 - along - covered < travel.spacing
+    :clockwise => (around - @origin_around - covered).floor_mod(@circumference) < travel.spacing
+    :counterclockwise =>
+      (@origin_around - 1 - around - covered).floor_mod(@circumference) < travel.spacing
+  }
+}
+
+// A position is as far past the start of an arc, or before its end, on every turn around the pipe.
+proof fn wrapping(start: Int, width: Int, turn: Int, position: Int) {
+  require 0 < width <= turn, 0 <= position < turn
+
+  spec from = start.floor_mod(turn)
+  spec is_inside = from <= position < from + width or position < from + width - turn
+  claim is_inside == ((position - start).floor_mod(turn) < width)
+  claim is_inside == ((start + width - 1 - position).floor_mod(turn) < width)
+
+  spec past = if position >= from { position - from } else { position - from + turn }
+  prove (position - start).floor_mod(turn) == past
+  prove (start + width - 1 - position).floor_mod(turn)
+    == if past < width { width - 1 - past } else { width - 1 - past + turn }
+}
