@@ -1,0 +1,18 @@
+import ./helpers { drawn }
+
+test "there's a line at each reading's edge, and at the top" {
+  grid = Grid([drawn(["99", "99"], around: 55), drawn(["99"], along: -3, spacing: 4)], 60)
+  expect grid.along.edges == [-3, 0, 1, 10, 20]
+  expect grid.around.edges == [0, 4, 5, 8, 15, 55, 60]
+}
+
+test "the gap between distant scans is a single row" {
+  grid = Grid([drawn(["9"], along: -2_000_000_000), drawn(["9"], along: 2_000_000_000)], 60)
+  expect grid.along.cell_count() == 3
+}
+
+test "finds the cells in a span" {
+  axis = Axis([20, 0, 5, 10, 5])
+  expect axis.cells_in(Span { from: 5, to: 20 }) == Span { from: 1, to: 3 }
+  expect axis.cells_in(Span { from: 0, to: 0 }) == Span { from: 0, to: 0 }
+}
