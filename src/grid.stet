@@ -1,6 +1,6 @@
 // The grid that the scans are placed on. It has a line wherever a reading's edge falls, so a
 // reading covers either all of a cell or none of it, and nothing has to be resampled.
-import ./scan { Length, Scan, Span }
+import ./scan { Length, Scan, Span, Step }
 
 // Cell i lies between edges i and i + 1.
 pub type Axis { pub readonly edges: List<Int> }
@@ -38,14 +38,15 @@ pub fn Axis.cells_in(self, span: Span) -> Span {
 pub data Grid { along: Axis, around: Axis }
 
 pub fn Grid.new(scans: [Scan], circumference: Length) -> Grid {
-  require scans.size > 0
-  claim every source in scans {
-    fits_along(result.along.edges, source) and fits_around(result.around.edges, source)
-  }
+  require scans.size > 0, scans.all(source => source.circumference == circumference)
+  claim result.is_one_turn(circumference)
+  claim every source in scans { result.fits(source) }
 
   var along = List<Int>(), around: List<Int> = [0, circumference]
   for at, source in scans {
     invariant at == 0 or along.size > 0
+    invariant around.has(0) and around.has(circumference)
+    invariant every edge in around { 0 <= edge <= circumference }
     invariant every done in scans[..at] { fits_along(along, done) }
     invariant every done in scans[..at] { fits_around(around, done) }
 
@@ -70,10 +71,12 @@ fn add_edges_along(edit edges: List<Int>, source: Scan) {
 
 fn add_edges_around(edit edges: List<Int>, source: Scan) {
   claim fits_around(edges, source)
+  claim every edge in edges { (old edges).has(edge) or 0 <= edge <= source.circumference }
   claim every edge in old edges { edges.has(edge) }
 
   for step in 0..source.around().count {
     invariant every edge in old edges { edges.has(edge) }
+    invariant every edge in edges { (old edges).has(edge) or 0 <= edge <= source.circumference }
     invariant every done in 0..step { has_ends(edges, source.arc_around(done).before_top) }
     invariant every done in 0..step { has_ends(edges, source.arc_around(done).past_top) }
 
@@ -93,17 +96,65 @@ fn add_ends(edit edges: List<Int>, span: Span) {
   edges.push(span.to)
 }
 
-pub spec fn has_ends(edges: [Int], span: Span) -> Bool {
-  edges.has(span.from) and edges.has(span.to)
+pub spec fn Grid.is_one_turn(self, circumference: Int) -> Bool {
+  @around.edges[0] == 0 and @around.edges[@around.edges.size - 1] == circumference
 }
 
-pub spec fn fits_along(edges: [Int], source: Scan) -> Bool {
+// The grid has a line at each edge of each of the scan's readings.
+pub spec fn Grid.fits(self, source: Scan) -> Bool {
+  fits_along(@along.edges, source) and fits_around(@around.edges, source)
+}
+
+spec fn has_ends(edges: [Int], span: Span) -> Bool { edges.has(span.from) and edges.has(span.to) }
+
+spec fn fits_along(edges: [Int], source: Scan) -> Bool {
   every step in 0..source.along().count { has_ends(edges, source.span_along(step)) }
 }
 
-pub spec fn fits_around(edges: [Int], source: Scan) -> Bool {
+spec fn fits_around(edges: [Int], source: Scan) -> Bool {
   every step in 0..source.around().count {
     has_ends(edges, source.arc_around(step).before_top)
       and has_ends(edges, source.arc_around(step).past_top)
   }
+}
+
+// What holds at a cell's corner holds all over the cell.
+pub proof fn no_cell_is_split(
+  grid: Grid,
+  source: Scan,
+  line: Step,
+  sample: Step,
+  row: Size,
+  column: Size,
+  along: Int,
+  around: Int,
+) {
+  require grid.fits(source), grid.is_one_turn(source.circumference)
+  require line < source.lines.count, sample < source.samples.count
+  require row < grid.along.cell_count(), grid.along.span(row).has(along)
+  require column < grid.around.cell_count(), grid.around.span(column).has(around)
+  claim source.covers(line, sample, along, around)
+    == source.covers(line, sample, grid.along.edges[row], grid.around.edges[column])
+
+  spec footprint = source.footprint(line, sample)
+  prove has_ends(grid.along.edges, footprint.along)
+  prove has_ends(grid.around.edges, footprint.around.before_top)
+  prove has_ends(grid.around.edges, footprint.around.past_top)
+  prove footprint.along.has(along) == footprint.along.has(grid.along.edges[row])
+  prove footprint.around.has(around) == footprint.around.has(grid.around.edges[column])
+}
+
+pub proof fn no_reading_is_off_the_grid(
+  grid: Grid,
+  source: Scan,
+  line: Step,
+  sample: Step,
+  along: Int,
+  around: Int,
+) {
+  require grid.fits(source), line < source.lines.count, sample < source.samples.count
+  require source.covers(line, sample, along, around)
+  claim grid.along.whole().has(along)
+
+  prove has_ends(grid.along.edges, source.footprint(line, sample).along)
 }

@@ -106,3 +106,15 @@ pub fn encode(source: Scan) -> List<u8> {
 
   with_checksum(body)
 }
+
+// One to four scans of the same pipe.
+pub data Survey { circumference: Girth, first: Sketch, others: [Sketch?; 3] }
+
+pub fn Survey.scans(self) -> List<Scan> {
+  var scans: List<Scan> = [@first.scan(@circumference)]
+  for other in @others {
+    if other is some(sketch) { scans.push(sketch.scan(@circumference)) }
+  }
+
+  scans
+}

@@ -1,0 +1,63 @@
+// A slow model of the rules, which works a square millimeter at a time and has no grid. It uses the
+// program's types, but none of its functions.
+import ./scan { Direction, Reading, Scan }
+
+pub data Square { along: Int, around: Int }
+pub data Taken { reading: Reading, scan: Int, line: Int, sample: Int }
+
+pub data Wall { circumference: Int, taken: Map<Square, List<Taken>> }
+
+// The square that's `distance` from `from`, which is the origin on that axis.
+fn moved(from: Square, direction: Direction, distance: Int) -> Square {
+  match direction {
+    :downstream => Square { ..from, along: from.along + distance }
+    :upstream => Square { ..from, along: from.along - distance - 1 }
+    :clockwise => Square { ..from, around: from.around + distance }
+    :counterclockwise => Square { ..from, around: from.around - distance - 1 }
+  }
+}
+
+pub fn Wall.new(scans: [Scan]) -> Wall {
+  var wall = Wall { circumference: scans[0].circumference, taken: Map() }
+  for at, source in scans {
+    origin = Square { along: source.origin_along, around: source.origin_around }
+    for index, reading in source.readings {
+      (line, sample) = (index / source.samples.count, index % source.samples.count)
+      for i in 0..source.lines.spacing {
+        for j in 0..source.samples.spacing {
+          start = moved(origin, source.lines.direction, line * source.lines.spacing + i)
+          square = moved(start, source.samples.direction, sample * source.samples.spacing + j)
+          wall.taken.get_or_insert(wall.wrapped(square), [])
+            .push(Taken { reading, scan: at, line, sample })
+        }
+      }
+    }
+  }
+
+  wall
+}
+
+fn Wall.wrapped(self, square: Square) -> Square {
+  Square { ..square, around: square.around.floor_mod(@circumference) }
+}
+
+// Every square of the scanned stretch, one ring after another.
+pub fn Wall.squares(self) -> List<Square> {
+  positions = @taken.keys().map(square => square.along).sorted()
+  var squares = List<Square>()
+  for along in positions[0]..=positions[positions.size - 1] {
+    for around in 0..@circumference { squares.push(Square { along, around }) }
+  }
+
+  squares
+}
+
+// The first of the thinnest valid readings, or else the first lost one.
+pub fn Wall.kept(self, square: Square) -> Taken? {
+  (try @taken.get(square))
+    .sorted_by(taken => match taken.reading {
+      :valid(thickness) => (0, Int(thickness))
+      :lost(_) => (1, 0)
+    })
+    .first()
+}

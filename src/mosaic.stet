@@ -1,0 +1,182 @@
+// Places scans on the grid, and keeps one reading for each cell.
+import ./grid { Grid }
+import ./scan { Footprint, Reading, Scan, Span }
+
+// `scan` is a position in the list of scans. All three count from 0.
+pub data Source { scan: u32, line: u16, sample: u16 }
+pub data Entry { reading: Reading, source: Source }
+
+// A cell is none if no scan reached it.
+pub type Mosaic { pub readonly grid: Grid, pub readonly cells: List<List<Entry?>> }
+  claim @cells.size == @grid.along.edges.size - 1
+  claim every row in @cells { row.size == @grid.around.edges.size - 1 }
+
+// On a tie, the reading that came first stays.
+table replaces(new: Reading, kept: Reading) -> Bool {
+  :valid(thickness) | :valid(thinnest) => thickness < thinnest
+  :valid(_)         | :lost(_)         => true
+  :lost(_)          | _                => false
+}
+
+fn merged(cell: Entry?, entry: Entry) -> Entry? {
+  if cell is some(kept) and not replaces(entry.reading, kept.reading) { kept } else { entry }
+}
+
+// The claims are about each cell's corner. grid.no_cell_is_split extends them to the whole cell.
+pub fn Mosaic.new(scans: [Scan]) -> Mosaic {
+  require scans.size > 0, scans.all(other => other.circumference == scans[0].circumference)
+  claim result.grid.is_one_turn(scans[0].circumference)
+  claim every source in scans { result.grid.fits(source) }
+  claim result.has_true_sources(scans)
+  claim every at in 0..scans.size { result.accounts_for_lines(scans[at], scans[at].lines.count) }
+
+  grid = Grid(scans, scans[0].circumference)
+  spec laid_out = grid
+  empty_row: List<Entry?> = List.filled(grid.around.cell_count(), none)
+  var mosaic = Mosaic { grid, cells: List.filled(grid.along.cell_count(), empty_row) }
+  for at in 0..scans.size {
+    invariant mosaic.grid == laid_out and mosaic.has_true_sources(scans)
+    invariant every done in 0..at {
+      mosaic.accounts_for_lines(scans[done], scans[done].lines.count)
+    }
+
+    mosaic.add_scan(scans, at)
+  }
+
+  mosaic
+}
+
+fn Mosaic.add_scan(edit self, scans: [Scan], at: Size) {
+  require at < scans.size
+  proved require @grid.is_one_turn(scans[at].circumference)
+  proved require @has_true_sources(scans)
+  claim @has_true_sources(scans) and @refines(old self)
+  claim @accounts_for_lines(scans[at], scans[at].lines.count)
+
+  next = scans[at]
+  for line in 0..next.lines.count {
+    invariant @has_true_sources(scans) and @refines(old self)
+    invariant @accounts_for_lines(next, line)
+
+    for sample in 0..next.samples.count {
+      invariant @has_true_sources(scans) and @refines(old self)
+      invariant @accounts_for_lines(next, line)
+      invariant every done in 0..sample { @accounts_for(next, line, done) }
+
+      @add_reading(scans, Source { scan: u32(at), line: u16(line), sample: u16(sample) })
+    }
+  }
+}
+
+fn Mosaic.add_reading(edit self, scans: [Scan], source: Source) {
+  require source.scan < scans.size
+  require source.line < scans[source.scan].lines.count,
+    source.sample < scans[source.scan].samples.count
+  proved require @grid.is_one_turn(scans[source.scan].circumference)
+  proved require @has_true_sources(scans)
+  claim @has_true_sources(scans) and @refines(old self)
+  claim @accounts_for(scans[source.scan], source.line, source.sample)
+
+  from = scans[source.scan]
+  entry = Entry { reading: from.reading(source.line, source.sample), source }
+  footprint = from.footprint(source.line, source.sample)
+  rows = @grid.along.cells_in(footprint.along)
+  merge_into(edit @cells, rows, @grid.around.cells_in(footprint.around.before_top), entry)
+  merge_into(edit @cells, rows, @grid.around.cells_in(footprint.around.past_top), entry)
+}
+
+fn merge_into(edit cells: List<List<Entry?>>, rows: Span, columns: Span, entry: Entry) {
+  claim cells.size == old cells.size
+  claim every row in 0..cells.size {
+    if rows.has(row) {
+      is_merged(cells[row], (old cells)[row], columns, entry)
+    } else {
+      cells[row] == (old cells)[row]
+    }
+  }
+
+  for row in rows.from..rows.to {
+    invariant cells.size == old cells.size
+    invariant every other in 0..cells.size {
+      if rows.from <= other < row {
+        is_merged(cells[other], (old cells)[other], columns, entry)
+      } else {
+        cells[other] == (old cells)[other]
+      }
+    }
+
+    merge_into_row(edit cells[row], columns, entry)
+  }
+}
+
+fn merge_into_row(edit cells: List<Entry?>, columns: Span, entry: Entry) {
+  claim is_merged(cells, old cells, columns, entry)
+
+  for column in columns.from..columns.to {
+    invariant is_merged(cells, old cells, Span { from: columns.from, to: column }, entry)
+
+    cells[column] = merged(cells[column], entry)
+  }
+}
+
+spec fn is_merged(row: [Entry?], earlier: [Entry?], columns: Span, entry: Entry) -> Bool {
+  row.size == earlier.size and every column in 0..row.size {
+    row[column]
+      == if columns.has(column) { merged(earlier[column], entry) } else { earlier[column] }
+  }
+}
+
+// The cell isn't blank. If the reading is valid, the cell has a valid one that's no thicker.
+pub spec fn is_as_thin(cell: Entry?, reading: Reading) -> Bool {
+  cell is some(entry)
+    and if reading is :valid(thickness) { entry.reading is :valid(kept) and kept <= thickness }
+}
+
+// The entry's source is a reading that was taken at this position, and has this value.
+pub spec fn is_from(entry: Entry, scans: [Scan], along: Int, around: Int) -> Bool {
+  Source { scan, line, sample } = entry.source
+  scan < scans.size
+    and line < scans[scan].lines.count
+    and sample < scans[scan].samples.count
+    and scans[scan].covers(line, sample, along, around)
+    and scans[scan].reading(line, sample) == entry.reading
+}
+
+pub spec fn Mosaic.has_true_sources(self, scans: [Scan]) -> Bool {
+  every row in 0..@cells.size {
+    every column in 0..@cells[row].size {
+      if @cells[row][column] is some(entry) {
+        is_from(entry, scans, @grid.along.edges[row], @grid.around.edges[column])
+      }
+    }
+  }
+}
+
+pub spec fn Mosaic.accounts_for(self, from: Scan, line: Int, sample: Int) -> Bool {
+  every row in 0..@cells.size {
+    every column in 0..@cells[row].size {
+      if 0 <= line < from.lines.count
+          and 0 <= sample < from.samples.count
+          and from.covers(line, sample, @grid.along.edges[row], @grid.around.edges[column]) {
+        is_as_thin(@cells[row][column], from.reading(line, sample))
+      }
+    }
+  }
+}
+
+pub spec fn Mosaic.accounts_for_lines(self, from: Scan, count: Int) -> Bool {
+  every line in 0..count {
+    every sample in 0..from.samples.count { @accounts_for(from, line, sample) }
+  }
+}
+
+// No cell has become thicker or blank since `earlier`.
+spec fn Mosaic.refines(self, earlier: Mosaic) -> Bool {
+  @grid == earlier.grid and every row in 0..@cells.size {
+    every column in 0..@cells[row].size {
+      if earlier.cells[row][column] is some(entry) {
+        is_as_thin(@cells[row][column], entry.reading)
+      }
+    }
+  }
+}

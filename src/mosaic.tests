@@ -1,0 +1,64 @@
+import ./helpers { Survey, drawn }
+import ./model { Square, Taken, Wall }
+
+// The cells as `drawn` takes them, with a dot where no scan reached.
+fn drawing(scans: [Scan]) -> List<Text> {
+  Mosaic(scans).cells.map(
+    row => row
+      .map(cell => match cell?.reading {
+        some(:valid(thickness)) => "{thickness / 100}"
+        some(:lost(_)) => "x"
+        none => "."
+      })
+      .join("")
+  )
+}
+
+test "the thinnest reading is kept, in either order" {
+  (first, second) = (drawn(["937"]), drawn(["528"], around: 10))
+  expect drawing([first, second]) == ["9328."]
+  expect drawing([second, first]) == ["9328."]
+}
+
+test "lost contact neither hides a reading nor counts as one" {
+  expect drawing([drawn(["x9x0"]), drawn(["9xxx"])]) == ["99x0."]
+}
+
+test "a finer scan clears only the lost contact that it covers" {
+  expect drawing([drawn(["x"]), drawn(["9"], spacing: 5)]) == ["9x.", "xx."]
+}
+
+test "a scan that goes more than once around overlaps itself" {
+  expect drawing([drawn(["38999x52"])]) == ["32999x"]
+}
+
+test "a tie goes to the scan that was named first" {
+  cell = Mosaic([drawn(["94"], around: 50), drawn(["4"])]).cells[0][0]
+  expect cell?.source == Source { scan: 0, line: 0, sample: 1 }
+}
+
+test "every square millimeter matches the model" (survey: Survey) {
+  mosaic = Mosaic(survey.scans())
+  wall = Wall(survey.scans())
+  var squares = 0
+  for row, cells in mosaic.cells {
+    for column, cell in cells {
+      kept = cell.map(entry => Taken {
+        reading: entry.reading,
+        scan: entry.source.scan,
+        line: entry.source.line,
+        sample: entry.source.sample,
+      })
+
+      (rings, arc) = (mosaic.grid.along.span(row), mosaic.grid.around.span(column))
+      for along in rings.from..rings.to {
+        for around in arc.from..arc.to {
+          expect kept == wall.kept(Square { along, around })
+          squares += 1
+        }
+      }
+    }
+  }
+
+  expect squares == wall.squares().size
+}
