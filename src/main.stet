@@ -1,22 +1,28 @@
 // The command. Only this module reads or writes files.
 import cli
 import io
+import ./map_file
+import ./mosaic { Mosaic }
 import ./scan { Scan }
 import ./scan_file
 
 // Joins thickness scans of a pipe wall into one map.
-data Options { scans: ScanFiles }
+data Options {
+  scans: ScanFiles,
+  map: cli.File,  // where to write the combined map, as CSV
+}
 
-Options is cli.Cli { scans as "SCAN" }
+Options is cli.Cli { scans as "SCAN", map as "--map FILE" }
 
 type ScanFiles = List<cli.File> where it.size > 0, "name at least one scan"
 
 // Each case holds the message for the user.
-type Failure = bad_scan(LogLine) | unusable_file(LogLine)
+type Failure = bad_scan(LogLine) | unusable_file(LogLine) | output_lost(LogLine)
 
 table exit_code(failure: Failure) -> u8 {
   :bad_scan(_)      => 1
   :unusable_file(_) => 2
+  :output_lost(_)   => 3
 }
 
 fn read_scans(files: [cli.File]) -> List<Scan> {
@@ -36,16 +42,39 @@ fn read_scans(files: [cli.File]) -> List<Scan> {
   scans
 }
 
+fn holds_a_scan(path: Path) -> Bool {
+  if io.stat(path)?.kind != :file { return false }
+  io.open(path).read_exact(0, scan_file.magic.size) is some(start)
+    and start == scan_file.magic.bytes
+}
+
+// This looks at what the file holds, and not at the inputs' names, since `--map *.pws` would
+// overwrite a scan that isn't among them.
+fn save_map(path: Path, map: Mosaic, names: [Text]) {
+  claim before io.save_with(saved) { holds_a_scan(saved) returned false }
+
+  {
+    if holds_a_scan(path) {
+      fail Failure.unusable_file("--map names a scan, which would be overwritten")
+    }
+
+    io.save_with(path, add => map_file.write(map, names, add))
+  } catch io.Error(e) {
+    fail Failure.output_lost("couldn't save the map: {e}")
+  }
+}
+
 fn run(options: Options) {
-  scans = read_scans(options.scans)
-  Console.print("{scans.size.with_noun("scan", "scans")}")
+  map = Mosaic(read_scans(options.scans))
+  names: List<Text> = options.scans.map(file => copy file.text())
+  save_map(options.map.path(), map, names)
 }
 
 fn main() -> u8 {
   options = cli.read<Options>("mosaic") catch e { return cli.report(e) }
   run(options) catch failure {
     message = match failure {
-      :bad_scan(line) | :unusable_file(line) => line
+      :bad_scan(line) | :unusable_file(line) | :output_lost(line) => line
     }
 
     return io.report(exit_code(failure), "mosaic: {message}")

@@ -1,5 +1,8 @@
 // These tests run the real main on a simulated machine.
-import server/scenarios { CommandResult, run_command, write_file }
+import server/scenarios {
+  CommandResult, check_all_or_nothing, check_concurrent, read_file, read_file_bytes, run_command,
+  write_file,
+}
 import ./helpers { drawn, encode }
 
 // Runs a test's commands on a machine with two scans, which overlap just past the top of the pipe.
@@ -13,9 +16,25 @@ fn refusal(exit_code: Int, message: Str) -> CommandResult {
   CommandResult { exit_code, stderr: "mosaic: {message}\n" }
 }
 
-test "reads the scans" with scenarios {
+test "writes the combined map" with scenarios {
   with_tool(() => {
-    expect run_command("left.pws right.pws") == CommandResult { stdout: "2 scans\n" }
+    expect run_command("--map map.csv left.pws right.pws") == CommandResult {}
+    expect read_file("map.csv") == """
+      along_from_mm,along_to_mm,around_from_mm,around_to_mm,state,thickness_mm,scan,line,sample
+      0,10,0,10,valid,2.00,right.pws,1,1
+      0,10,10,20,valid,9.00,right.pws,1,2
+      0,10,20,30,not_scanned,,,,
+      0,10,30,40,valid,9.00,left.pws,1,1
+      0,10,40,50,valid,4.00,left.pws,1,2
+      0,10,50,60,valid,3.00,left.pws,1,3
+      10,20,0,10,valid,9.00,left.pws,2,4
+      10,20,10,20,valid,9.00,right.pws,2,2
+      10,20,20,30,not_scanned,,,,
+      10,20,30,40,valid,9.00,left.pws,2,1
+      10,20,40,50,valid,9.00,left.pws,2,2
+      10,20,50,60,no_coupling,,left.pws,2,3
+
+      """
   })
 }
 
@@ -23,9 +42,38 @@ test "one bad scan stops the run" with scenarios {
   with_tool(() => {
     write_file("cut.pws", encode(drawn(["99"]))[..24])
     write_file("other.pws", encode(drawn(["99"], circumference: 70)))
-    expect run_command("left.pws cut.pws") == refusal(1, "cut.pws: it's cut short")
-    expect run_command("left.pws other.pws")
+    expect run_command("--map map.csv left.pws cut.pws") == refusal(1, "cut.pws: it's cut short")
+    expect run_command("--map map.csv left.pws other.pws")
       == refusal(1, "other.pws: its circumference is 70 mm, but that of left.pws is 60 mm")
-    expect run_command("left.pws gone.pws") == refusal(2, "\"gone.pws\": no such file or folder")
+    expect run_command("--map map.csv left.pws gone.pws")
+      == refusal(2, "\"gone.pws\": no such file or folder")
+    expect read_file("map.csv") is none
   })
+}
+
+test "a scan is never overwritten, whether or not it's an input" with scenarios {
+  with_tool(() => {
+    original = read_file_bytes("left.pws")
+    expect run_command("--map left.pws {each("left.pws", "right.pws")}")
+      == refusal(2, "--map names a scan, which would be overwritten")
+    expect read_file_bytes("left.pws") == original
+  })
+}
+
+test "a map that can't be saved is an error" with scenarios {
+  with_tool(() => {
+    expect run_command("--map gone/map.csv left.pws")
+      == refusal(3, "couldn't save the map: \"gone/map.csv\": no such file or folder")
+  })
+}
+
+test "whatever fails, the map is the old one or the new one" with scenarios {
+  with_tool(() => {
+    write_file("map.csv", "an earlier map")
+    check_all_or_nothing("--map map.csv left.pws right.pws")
+  })
+}
+
+test "two runs at once leave one run's map" with scenarios {
+  with_tool(() => check_concurrent("--map map.csv left.pws", "--map map.csv right.pws"))
 }

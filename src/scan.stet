@@ -6,6 +6,11 @@
 // Hundredths of a millimeter. A scan file keeps the higher values for codes.
 pub type Thickness = u16 where it < 0xff00
 
+// A thickness as people read and type it.
+pub type Millimeters = Decimal(2)
+
+pub fn millimeters(thickness: Thickness) -> Millimeters { Millimeters.units(thickness) }
+
 // The ways that the probe can lose contact.
 pub table Loss | code: u16 {
   no_coupling  | 0xffff
