@@ -1,0 +1,30 @@
+// Labels the groups of #s with a, b, c and so on.
+fn labeled(rows: [Str]) -> List<Text> {
+  mask = Mask { columns: rows[0].size, rows: rows.map(row => row.bytes.map(mark => mark == '#')) }
+  var labels = rows.map(row => copy row.bytes)
+  for at, group in find(mask) {
+    for place in group { labels[place.row][place.column] = 'a' + u8(at) }
+  }
+
+  labels.map(row => row.utf8_lossy())
+}
+
+test "cells touch at sides and corners" {
+  expect labeled(["#.#.#.", ".#..#.", "......", "##...."])
+    == ["a.a.b.", ".a..b.", "......", "cc...."]
+}
+
+test "a group that crosses the top is counted once" {
+  expect labeled(["#...#"]) == ["a...a"]
+  expect labeled(["#....", "....#"]) == ["a....", "....a"]
+  expect labeled(["....#", "#...."]) == ["....a", "a...."]
+}
+
+test "the pipe's two ends don't touch" {
+  expect labeled(["#..", "...", "#.."]) == ["a..", "...", "b.."]
+}
+
+test "very narrow grids" {
+  expect labeled(["#", "#", ".", "#"]) == ["a", "a", ".", "b"]
+  expect labeled(["#.", ".#"]) == ["a.", ".a"]
+}
