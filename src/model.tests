@@ -1,6 +1,7 @@
 // A slow model of the rules, which works a square millimeter at a time and has no grid. It uses the
 // program's types, but none of its functions.
-import ./scan { Direction, Reading, Scan }
+import ./extent { Extent }
+import ./scan { Direction, Reading, Scan, Span }
 
 pub data Square { along: Int, around: Int }
 pub data Taken { reading: Reading, scan: Int, line: Int, sample: Int }
@@ -60,4 +61,49 @@ pub fn Wall.kept(self, square: Square) -> Taken? {
       :lost(_) => (1, 0)
     })
     .first()
+}
+
+pub fn Wall.thickness(self, square: Square) -> Int? {
+  if @kept(square)?.reading is some(:valid(thickness)) { Int(thickness) } else { none }
+}
+
+pub fn Wall.neighbors(self, square: Square) -> List<Square> {
+  var neighbors = List<Square>()
+  for along in square.along - 1..=square.along + 1 {
+    for around in square.around - 1..=square.around + 1 {
+      neighbors.push(@wrapped(Square { along, around }))
+    }
+  }
+
+  neighbors
+}
+
+// Groups the chosen squares. Each starts with its own label, and takes its neighbors' lower ones
+// until nothing changes.
+pub fn Wall.groups(self, is_chosen: fn(Square) -> Bool) -> List<List<Square>> {
+  chosen = @squares().filter(is_chosen)
+  var labels = Map<Square, Int>(), has_changed = true
+  for at, square in chosen { labels[square] = at }
+  while has_changed {
+    has_changed = false
+    for square in chosen {
+      lowest =
+        @neighbors(square).filter_map(other => labels.get(other)).min() else panic("it has its own")
+      if labels.get(square) != lowest { (labels[square], has_changed) = (lowest, true) }
+    }
+  }
+
+  chosen.group_by(square => labels.get(square)).values()
+}
+
+// Tries each start for the shortest clockwise arc that holds the whole group.
+pub fn Wall.extent(self, group: [Square]) -> Extent {
+  arcs = List.filled_by(@circumference, start => {
+    reach = group.map(square => (square.around - start).floor_mod(@circumference)).sorted()
+    (reach[reach.size - 1] + 1, start)
+  })
+
+  (width, around_from) = arcs.sorted()[0]
+  along = Span { from: group[0].along, to: group[group.size - 1].along + 1 }
+  Extent { along, around_from, width, area: group.size }
 }

@@ -66,6 +66,7 @@ pub fn Scan.reading(self, line: Step, sample: Step) -> Reading {
 pub data Span { from: Int, to: Int }
 
 pub fn Span.has(self, position: Int) -> Bool { @from <= position < @to }
+pub fn Span.size(self) -> Int { @to - @from }
 
 // A stretch around the pipe. `past_top` is empty unless it carries on over the top.
 pub data Arc { before_top: Span, past_top: Span }

@@ -1,0 +1,66 @@
+import ./helpers { Survey, drawn }
+import ./model { Wall }
+import ./scan { Scan, Span }
+
+fn thin_in(scans: [Scan]) -> List<Patch> { patches(Mosaic(scans), 5.00) }
+
+test "a patch that crosses a scan's edge and the top is measured whole" {
+  [patch] = thin_in([drawn(["999", "943", "999"], around: 30), drawn(["999", "299", "999"])])
+    else panic("there's one patch")
+  expect patch.extent
+    == Extent { along: Span { from: 10, to: 20 }, around_from: 40, width: 30, area: 300 }
+  expect patch.thinnest
+    == Spot { thickness: 200, along: 10, around: 0, source: Source { scan: 1, line: 1, sample: 0 } }
+  expect patch.scans == [0, 1] and not patch.may_be_larger
+}
+
+test "metal that two scans read is counted once" {
+  expect thin_in([drawn(["44"]), drawn(["33"], around: 5)]).map(patch => patch.extent.area) == [250]
+}
+
+test "a groove that rings the pipe is as wide as the pipe" {
+  expect thin_in([drawn(["494949", "949494"], around: 7)]).map(patch => patch.extent)
+    == [Extent { along: Span { from: 0, to: 20 }, around_from: 0, width: 60, area: 600 }]
+}
+
+test "a wall at the limit isn't thin, and a hole is" {
+  expect thin_in([drawn(["549059"])]).map(patch => patch.thinnest.thickness) == [0, 400]
+}
+
+test "lost contact doesn't join two patches, but each may be larger" {
+  expect thin_in([drawn(["999999", "94x499", "999999"])]).map(patch => patch.may_be_larger)
+    == [true, true]
+}
+
+test "a patch at an end of the map may be larger" {
+  expect thin_in([drawn(["949999", "999999"])])[0].may_be_larger
+}
+
+test "the patches match the model's" (survey: Survey) {
+  wall = Wall(survey.scans())
+  expected = wall
+    .groups(square => wall.thickness(square) is some(thickness) and thickness < 500)
+    .map(group => {
+      thinnest = group.min_by(square => wall.thickness(square) else panic("it's thin"))
+        else panic("it has a square")
+      Patch {
+        cells: [],
+        extent: wall.extent(group),
+        thinnest: spot_in(wall, thinnest),
+        scans: Set.of(group.map(square => spot_in(wall, square).source.scan)).keys().sorted(),
+        may_be_larger: group
+          .flat_map(square => wall.neighbors(square))
+          .any(square => wall.thickness(square) is none),
+      }
+    })
+
+  expect thin_in(survey.scans()).map(patch => Patch { ..patch, cells: [] })
+    == expected.sorted_by(patch => patch.thinnest.thickness)
+}
+
+fn spot_in(wall: Wall, square: model.Square) -> Spot {
+  some(model.Taken { reading: :valid(thickness), scan, line, sample }) =
+    wall.kept(square) else panic("it's thin")
+  source = Source { scan: u32(scan), line: u16(line), sample: u16(sample) }
+  Spot { thickness, along: square.along, around: square.around, source }
+}
