@@ -1,36 +1,16 @@
-// Finds and measures the thin patches on a map.
+// Finds and measures a map's thin patches, and the areas that need another scan.
 import ./extent { Extent }
 import ./groups { Mask, Place, is_one_piece, touches }
 import ./mosaic { Entry, Mosaic, Source }
-import ./scan { Millimeters, Thickness, millimeters }
+import ./scan { Millimeters, Reading, Thickness, millimeters }
 
 // A wall is thin if it's below this.
 pub type Limit = Millimeters where it > 0, "has to be above 0"
 
-type Condition = healthy | thin | lost_contact | not_scanned
-
-fn condition(cell: Entry?, limit: Limit) -> Condition {
-  // Nothing but a valid reading can show that metal is healthy.
-  claim (result == :healthy)
-    == (cell?.reading is some(:valid(thickness)) and thickness >= limit.units)
-
-  match cell?.reading {
-    some(:valid(thickness)) => if millimeters(thickness) < limit { :thin } else { :healthy }
-    some(:lost(_)) => :lost_contact
-    none => :not_scanned
-  }
-}
-
-fn cells_that_are(wanted: Condition, map: Mosaic, limit: Limit) -> Mask {
-  claim result.columns == map.grid.around.cell_count()
-  claim every place: Place {
-    result.has(place)
-      == (is_on(map, place) and condition(map.cells[place.row][place.column], limit) == wanted)
-  }
-
+fn cells_where(map: Mosaic, is_wanted: fn(Reading?) -> Bool) -> Mask {
   Mask {
     columns: map.grid.around.cell_count(),
-    rows: map.cells.map(row => row.map(cell => condition(cell, limit) == wanted)),
+    rows: map.cells.map(row => row.map(cell => is_wanted(cell?.reading))),
   }
 }
 
@@ -62,7 +42,12 @@ pub fn patches(map: Mosaic, limit: Limit) -> List<Patch> {
     }
   }
 
-  thin = groups.find(cells_that_are(:thin, map, limit))
+  thin = groups.find(
+    cells_where(
+      map,
+      reading => reading is some(:valid(thickness)) and millimeters(thickness) < limit,
+    )
+  )
   measured = thin.map(cells => measure_patch(map, cells))
   prove every place: Place {
     measured.count(patch => patch.cells.has(place)) == thin.count(cells => cells.has(place))
@@ -96,15 +81,58 @@ fn spot(map: Mosaic, place: Place) -> Spot {
   }
 }
 
-fn source_scans(map: Mosaic, cells: [Place]) -> List<u32> {
-  Set.of(cells.filter_map(place => map.cells[place.row][place.column]?.source.scan)).keys().sorted()
-}
-
 fn borders_the_unknown(map: Mosaic, place: Place) -> Bool {
   groups.surroundings(place, map.grid.around.cell_count()).any(other => {
     row = map.cells.get(other.row) else return true  // It's past an end of the map.
     row[other.column]?.reading is not some(:valid(_))
   })
+}
+
+// An area that has no valid reading. `scans` are the sources of its lost readings.
+pub data Gap { cells: List<Place>, extent: Extent, scans: List<u32> }
+
+// The two kinds are kept apart, since lost contact may mean that the surface needs cleaning first.
+pub data Rescans { lost_contact: List<Gap>, not_scanned: List<Gap> }
+
+pub fn rescans(map: Mosaic) -> Rescans {
+  claim every place: Place {
+    result.lost_contact.count(gap => gap.cells.has(place))
+        + result.not_scanned.count(gap => gap.cells.has(place))
+      == if is_on(map, place)
+          and map.cells[place.row][place.column]?.reading is not some(:valid(_)) {
+            1
+          } else {
+            0
+          }
+  }
+
+  Rescans {
+    lost_contact: gaps(map, cells_where(map, reading => reading is some(:lost(_)))),
+    not_scanned: gaps(map, cells_where(map, reading => reading is none)),
+  }
+}
+
+fn gaps(map: Mosaic, mask: Mask) -> List<Gap> {
+  claim every place: Place {
+    result.count(gap => gap.cells.has(place)) == if mask.has(place) { 1 } else { 0 }
+  }
+
+  found = groups.find(mask)
+  measured = found.map(cells => Gap {
+    cells,
+    extent: extent.measure(map.grid, cells),
+    scans: source_scans(map, cells),
+  })
+
+  prove every place: Place {
+    measured.count(gap => gap.cells.has(place)) == found.count(cells => cells.has(place))
+  }
+
+  measured
+}
+
+fn source_scans(map: Mosaic, cells: [Place]) -> List<u32> {
+  Set.of(cells.filter_map(place => map.cells[place.row][place.column]?.source.scan)).keys().sorted()
 }
 
 pub spec fn is_on(map: Mosaic, place: Place) -> Bool {

@@ -64,3 +64,35 @@ fn spot_in(wall: Wall, square: model.Square) -> Spot {
   source = Source { scan: u32(scan), line: u16(line), sample: u16(sample) }
   Spot { thickness, along: square.along, around: square.around, source }
 }
+
+test "lost contact across the top is one area, apart from what wasn't scanned" {
+  found = rescans(Mosaic([drawn(["9x"], around: 40), drawn(["x9"])]))
+  ring = Span { from: 0, to: 10 }
+  expect found.lost_contact.map(gap => (gap.extent, gap.scans.size))
+    == [(Extent { along: ring, around_from: 50, width: 20, area: 200 }, 2)]
+  expect found.not_scanned.map(gap => gap.extent)
+    == [Extent { along: ring, around_from: 20, width: 20, area: 200 }]
+}
+
+test "a rescan clears an area" {
+  expect rescans(Mosaic([drawn(["99xx99"]), drawn(["99"], around: 20)]))
+    == Rescans { lost_contact: [], not_scanned: [] }
+}
+
+test "a millimeter between two scans needs another" {
+  found = rescans(Mosaic([drawn(["999999"]), drawn(["999999"], along: 11)]))
+  expect found.not_scanned.map(gap => gap.extent)
+    == [Extent { along: Span { from: 10, to: 11 }, around_from: 0, width: 60, area: 60 }]
+}
+
+test "the areas to scan again match the model's" (survey: Survey) {
+  wall = Wall(survey.scans())
+  found = rescans(Mosaic(survey.scans()))
+  lost = wall.groups(square => wall.kept(square)?.reading is some(:lost(_)))
+  expect found.lost_contact.map(gap => gap.extent) == lost.map(group => wall.extent(group))
+  expect found.lost_contact.map(gap => gap.scans.map(at => Int(at))) == lost.map(
+    group => Set.of(group.filter_map(square => wall.kept(square)?.scan)).keys().sorted()
+  )
+  expect found.not_scanned.map(gap => gap.extent)
+    == wall.groups(square => wall.kept(square) is none).map(group => wall.extent(group))
+}
