@@ -1,18 +1,24 @@
 // The command. Only this module reads or writes files.
 import cli
 import io
+import ./findings { Limit }
 import ./map_file
 import ./mosaic { Mosaic }
+import ./report
 import ./scan { Scan }
 import ./scan_file
 
-// Joins thickness scans of a pipe wall into one map.
+// Joins thickness scans of a pipe wall into one map, and lists its thin patches and the areas that
+// need another scan.
 data Options {
   scans: ScanFiles,
-  map: cli.File,  // where to write the combined map, as CSV
+  thin_below: Limit,  // a wall under this many millimeters is thin
+  map: cli.File,      // where to write the combined map, as CSV
 }
 
-Options is cli.Cli { scans as "SCAN", map as "--map FILE" }
+Options is cli.Cli {
+  scans as "SCAN", thin_below as "--thin-below MM", map as "--map FILE"
+}
 
 type ScanFiles = List<cli.File> where it.size > 0, "name at least one scan"
 
@@ -68,6 +74,9 @@ fn run(options: Options) {
   map = Mosaic(read_scans(options.scans))
   names: List<Text> = options.scans.map(file => copy file.text())
   save_map(options.map.path(), map, names)
+  io.with_stdout(add => add(report.text(map, options.thin_below, names))) catch e {
+    fail Failure.output_lost("the report is incomplete: {e}")
+  }
 }
 
 fn main() -> u8 {

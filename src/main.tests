@@ -16,9 +16,26 @@ fn refusal(exit_code: Int, message: Str) -> CommandResult {
   CommandResult { exit_code, stderr: "mosaic: {message}\n" }
 }
 
-test "writes the combined map" with scenarios {
+test "writes the combined map, and prints the report" with scenarios {
   with_tool(() => {
-    expect run_command("--map map.csv left.pws right.pws") == CommandResult {}
+    expect run_command("--thin-below 5 --map map.csv left.pws right.pws") == CommandResult {
+      stdout: """
+        Joined 2 scans of a pipe 60 mm around, from 0 to 20 mm along.
+        Lengths are in mm and areas in mm2. Around runs clockwise from the top.
+
+        Patches thinner than 5.00 mm: 1
+        Patch  Thinnest  At    Along    Around             Length  Width  Area  Edge  Scans
+        P1         2.00  0, 0  0 to 10  40 over top to 10      10     30   300  open  left.pws, right.pws
+        An open patch touches metal that wasn't measured, so it may be larger.
+
+        Areas that need another scan: 2
+        Rescan  Reason        Along     Around    Length  Width  Area  Scans
+        R1      lost contact  10 to 20  50 to 60      10     10   100  left.pws
+        R2      not scanned   0 to 20   20 to 30      20     10   200
+
+        """,
+    }
+
     expect read_file("map.csv") == """
       along_from_mm,along_to_mm,around_from_mm,around_to_mm,state,thickness_mm,scan,line,sample
       0,10,0,10,valid,2.00,right.pws,1,1
@@ -42,10 +59,11 @@ test "one bad scan stops the run" with scenarios {
   with_tool(() => {
     write_file("cut.pws", encode(drawn(["99"]))[..24])
     write_file("other.pws", encode(drawn(["99"], circumference: 70)))
-    expect run_command("--map map.csv left.pws cut.pws") == refusal(1, "cut.pws: it's cut short")
-    expect run_command("--map map.csv left.pws other.pws")
+    expect run_command("--thin-below 5 --map map.csv left.pws cut.pws")
+      == refusal(1, "cut.pws: it's cut short")
+    expect run_command("--thin-below 5 --map map.csv left.pws other.pws")
       == refusal(1, "other.pws: its circumference is 70 mm, but that of left.pws is 60 mm")
-    expect run_command("--map map.csv left.pws gone.pws")
+    expect run_command("--thin-below 5 --map map.csv left.pws gone.pws")
       == refusal(2, "\"gone.pws\": no such file or folder")
     expect read_file("map.csv") is none
   })
@@ -54,7 +72,7 @@ test "one bad scan stops the run" with scenarios {
 test "a scan is never overwritten, whether or not it's an input" with scenarios {
   with_tool(() => {
     original = read_file_bytes("left.pws")
-    expect run_command("--map left.pws {each("left.pws", "right.pws")}")
+    expect run_command("--thin-below 5 --map left.pws {each("left.pws", "right.pws")}")
       == refusal(2, "--map names a scan, which would be overwritten")
     expect read_file_bytes("left.pws") == original
   })
@@ -62,7 +80,7 @@ test "a scan is never overwritten, whether or not it's an input" with scenarios 
 
 test "a map that can't be saved is an error" with scenarios {
   with_tool(() => {
-    expect run_command("--map gone/map.csv left.pws")
+    expect run_command("--thin-below 5 --map gone/map.csv left.pws")
       == refusal(3, "couldn't save the map: \"gone/map.csv\": no such file or folder")
   })
 }
@@ -70,10 +88,24 @@ test "a map that can't be saved is an error" with scenarios {
 test "whatever fails, the map is the old one or the new one" with scenarios {
   with_tool(() => {
     write_file("map.csv", "an earlier map")
-    check_all_or_nothing("--map map.csv left.pws right.pws")
+    check_all_or_nothing("--thin-below 5 --map map.csv left.pws right.pws")
   })
 }
 
 test "two runs at once leave one run's map" with scenarios {
-  with_tool(() => check_concurrent("--map map.csv left.pws", "--map map.csv right.pws"))
+  with_tool(
+    () => check_concurrent(
+      "--thin-below 5 --map map.csv left.pws",
+      "--thin-below 5 --map map.csv right.pws",
+    )
+  )
+}
+
+test "the limit has to be given, as a positive number with at most two decimals" with scenarios {
+  with_tool(() => {
+    limit = each("", "--thin-below 0", "--thin-below -1", "--thin-below 4.995", "--thin-below x")
+    outcome = run_command("{limit} --map map.csv left.pws")
+    expect outcome.exit_code == 2 and outcome.stderr.contains("--thin-below")
+    expect read_file("map.csv") is none
+  })
 }

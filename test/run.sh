@@ -6,6 +6,6 @@ set -eu
 
 echo 'not a scan' > notes.txt
 code=0
-"$PROGRAM" --map map.csv notes.txt 2> err || code=$?
+"$PROGRAM" --thin-below 5 --map map.csv notes.txt 2> err || code=$?
 [ "$code" = 1 ]
 grep -q "it isn't a scan file" err

@@ -1,0 +1,91 @@
+// Words the findings for the crew.
+import unicode
+import ./extent { Extent }
+import ./findings { Gap, Limit, Patch, Rescans }
+import ./mosaic { Mosaic }
+import ./scan { millimeters }
+
+// `names` has a name for each scan.
+pub fn text(map: Mosaic, limit: Limit, names: [Text]) -> Text {
+  (along, circumference) = (map.grid.along.whole(), map.grid.around.whole().to)
+  var report =
+    "Joined {names.size.with_noun("scan", "scans")} of a pipe {circumference} mm around, "
+  report += "from {along.from} to {along.to} mm along.\n"
+  report += "Lengths are in mm and areas in mm2. Around runs clockwise from the top.\n\n"
+  report += patch_section(findings.patches(map, limit), limit, circumference, names)
+  report += "\n"
+  report += rescan_section(findings.rescans(map), circumference, names)
+  report
+}
+
+fn patch_section(patches: [Patch], limit: Limit, circumference: Int, names: [Text]) -> Text {
+  title = "Patches thinner than {limit.text()} mm: {patches.size}\n"
+  if patches.is_empty() { return title }
+
+  var rows: List<List<Text>> = [["Patch", "Thinnest", "At"] + extent_headings + ["Edge", "Scans"]]
+  for at, patch in patches {
+    spot = patch.thinnest
+    var row: List<Text> = [
+      "P{at + 1}",
+      millimeters(spot.thickness).text(),
+      "{spot.along}, {spot.around}",
+    ]
+    row += extent_cells(patch.extent, circumference)
+    row += [if patch.may_be_larger { "open" } else { "closed" }, scan_names(patch.scans, names)]
+    rows.push(row)
+  }
+
+  var section = title + unicode.format_table(rows, [:left, :right, :left] + extent_alignments)
+  if patches.any(patch => patch.may_be_larger) {
+    section += "An open patch touches metal that wasn't measured, so it may be larger.\n"
+  }
+
+  section
+}
+
+fn rescan_section(rescans: Rescans, circumference: Int, names: [Text]) -> Text {
+  count = rescans.lost_contact.size + rescans.not_scanned.size
+  title = "Areas that need another scan: {count}\n"
+  if count == 0 { return title }
+
+  var rows: List<List<Text>> = [["Rescan", "Reason"] + extent_headings + ["Scans"]]
+  add_gaps(edit rows, "lost contact", rescans.lost_contact, circumference, names)
+  add_gaps(edit rows, "not scanned", rescans.not_scanned, circumference, names)
+  title + unicode.format_table(rows, [:left, :left] + extent_alignments)
+}
+
+fn add_gaps(
+  edit rows: List<List<Text>>,
+  reason: Str,
+  gaps: [Gap],
+  circumference: Int,
+  names: [Text],
+) {
+  for gap in gaps {
+    var row: List<Text> = ["R{rows.size}", reason]
+    row += extent_cells(gap.extent, circumference)
+    if not gap.scans.is_empty() { row.push(scan_names(gap.scans, names)) }
+    rows.push(row)
+  }
+}
+
+const extent_headings: List<Text> = ["Along", "Around", "Length", "Width", "Area"]
+const extent_alignments: List<unicode.Align> = [:left, :left, :right, :right, :right]
+
+fn extent_cells(size: Extent, circumference: Int) -> List<Text> {
+  [
+    "{size.along.from} to {size.along.to}",
+    arc_text(size.around_from, size.width, circumference),
+    "{size.along.size()}",
+    "{size.width}",
+    "{size.area}",
+  ]
+}
+
+fn arc_text(from: Int, width: Int, circumference: Int) -> Text {
+  if width == circumference { return "all the way" }
+  to = from + width
+  if to > circumference { "{from} over top to {to - circumference}" } else { "{from} to {to}" }
+}
+
+fn scan_names(scans: [u32], names: [Text]) -> Text { scans.map(at => names[at]).join(", ") }
