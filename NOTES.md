@@ -20,3 +20,15 @@
    is counted once, and patches that don't touch are counted apart.
 5. A damaged scan is refused, and no map is made from the others.
 6. A run never overwrites a scan, and never leaves half a map.
+
+## Other rules
+- When valid readings tie, or all are lost, the source is the scan that was named first, and within
+  a scan the earlier reading.
+- A reading of 0 is a hole through the wall, and not lost contact.
+- Lost contact between two thin cells doesn't join them. They're two patches, and both are open.
+- A patch at either end of the map is open.
+- A patch's or an area's scans are those whose readings the map kept there.
+- Lost contact and metal that wasn't scanned are listed as separate areas, even where they touch.
+- `--thin-below` has at most two decimals. More are refused, and not rounded.
+- `--map` replaces any file but a scan. It can't be a pipe.
+- In the map, a scan's name gets a `'` in front if a spreadsheet would run it as a formula.

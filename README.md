@@ -1,6 +1,54 @@
 # Pipe Wall Scan Mosaic
 
-`mosaic` joins binary thickness scans of a pipe into one map that wraps around it.
+`mosaic` joins binary thickness scans of a pipe into one map that wraps around it. It writes the map
+with each reading's source, and lists the thin patches and the areas that need another scan.
+
+## Running it
+`stet build` writes the program to tmp/main. To try it on four made-up scans:
+
+```sh
+cd tmp
+python3 ../examples/make_scans.py
+./main --thin-below 8 --map map.csv right.pws bottom.pws left.pws
+```
+```text
+Joined 3 scans of a pipe 1018 mm around, from 0 to 300 mm along.
+Lengths are in mm and areas in mm2. Around runs clockwise from the top.
+
+Patches thinner than 8.00 mm: 2
+Patch  Thinnest  At       Along       Around              Length  Width  Area  Edge    Scans
+P1         5.54  145, 0   120 to 180  998 over top to 30      60     50  2170  closed  right.pws, left.pws
+P2         7.11  88, 516  68 to 100   496 to 544              32     48  1344  open    bottom.pws
+An open patch touches metal that wasn't measured, so it may be larger.
+
+Areas that need another scan: 2
+Rescan  Reason        Along       Around       Length  Width  Area  Scans
+R1      lost contact  100 to 140  500 to 560       40     60  2400  bottom.pws
+R2      not scanned   280 to 300  660 to 1018      20    358  7160
+```
+
+Add rescan.pws to the command, and R1 is cleared and P2 is measured whole.
+
+Patches are listed thinnest first. `At` is where the thinnest reading is, along and then around.
+`Length` and `Width` are those of the box around a patch, and `Area` counts only its own cells.
+
+The exit code is 0 once the map and the report are written, whatever they show. It's 1 for a damaged
+scan or one with another circumference, 2 for a wrong option or a file that can't be read, and 3 if
+output couldn't be written.
+
+## The map
+```text
+along_from_mm,along_to_mm,around_from_mm,around_to_mm,state,thickness_mm,scan,line,sample
+0,4,0,5,valid,12.70,right.pws,1,1
+0,4,5,10,valid,12.70,right.pws,1,2
+```
+Each line is a rectangle of wall, and together they cover the scanned stretch once. `state` is
+`valid`, `no_coupling`, `no_echo`, `probe_lifted` or `not_scanned`, and only `valid` has a thickness.
+`scan`, `line` and `sample` say which reading it is, counting from 1.
+
+The grid has a line wherever a reading's edge falls, so nothing is averaged or resampled. Scans that
+don't line up make more cells, and at worst one for each square millimeter. A 12 m length of 12-inch
+pipe then takes 1 to 4 seconds and 200 to 600 MB of memory, depending on how much of it is thin.
 
 ## Scan files
 Positions are whole millimeters. *Along* runs downstream from the crew's datum. *Around* runs
@@ -23,3 +71,27 @@ same number of samples, and every line is swept in the same direction. Numbers a
 - Spacings and counts are at least 1. The spacing around is at most the circumference.
 - A reading below 0xFF00 is a thickness in hundredths of a millimeter. 0xFFFF means no coupling,
   0xFFFE no echo and 0xFFFD probe lifted. A file with any other code is refused.
+- The origin is the corner at which the first reading begins. Each reading stands for a rectangle of
+  one spacing by the other. A scan may cross the top, and may go more than once around.
+
+## What's proved, and what's tested
+Proved, for any scans once they've been read:
+- Every reading lies on the grid, and covers all of a cell or none of it.
+- A cell that any valid reading covers holds the thinnest of them. It holds lost contact only if no
+  valid reading covers it, and is blank only if no reading does.
+- A cell's source is a reading that was taken at that place and has that value.
+- Every thin cell is in exactly one patch, and no other cell is in any. Thin cells that touch are in
+  the same patch, even across the top, and each patch is in one piece.
+- Every cell without a valid reading is in exactly one area to scan again, and no other cell is.
+
+It's also proved that no file makes the scan reader panic, and that it never decodes a code as a
+thickness.
+
+Only tested:
+- Reading the header and the order of the readings, and refusing damaged files.
+- The measurements of patches and areas, whether a patch is open, and the map's text. These are
+  compared with a slow model that works a square millimeter at a time.
+- The report's text and the exit codes.
+- That a kill, a power loss or a failing disk leaves the old map or the new one.
+
+Before each save, the program checks that `--map` doesn't name a scan.
