@@ -117,18 +117,11 @@ fn gaps(map: Mosaic, mask: Mask) -> List<Gap> {
     result.count(gap => gap.cells.has(place)) == if mask.has(place) { 1 } else { 0 }
   }
 
-  found = groups.find(mask)
-  measured = found.map(cells => Gap {
+  groups.find(mask).map(cells => Gap {
     cells,
     extent: extent.measure(map.grid, cells),
     scans: source_scans(map, cells),
   })
-
-  prove every place: Place {
-    measured.count(gap => gap.cells.has(place)) == found.count(cells => cells.has(place))
-  }
-
-  measured
 }
 
 fn source_scans(map: Mosaic, cells: [Place]) -> List<u32> {

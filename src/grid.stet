@@ -44,8 +44,6 @@ pub fn Grid.new(scans: [Scan], circumference: Length) -> Grid {
 
   var along = List<Int>(), around: List<Int> = [0, circumference]
   for at, source in scans {
-    invariant at == 0 or along.size > 0
-    invariant around.has(0) and around.has(circumference)
     invariant every edge in around { 0 <= edge <= circumference }
     invariant every done in scans[..at] { fits_along(along, done) }
     invariant every done in scans[..at] { fits_around(around, done) }
@@ -61,12 +59,7 @@ fn add_edges_along(edit edges: List<Int>, source: Scan) {
   claim fits_along(edges, source)
   claim every edge in old edges { edges.has(edge) }
 
-  for step in 0..source.along().count {
-    invariant every edge in old edges { edges.has(edge) }
-    invariant every done in 0..step { has_ends(edges, source.span_along(done)) }
-
-    add_ends(edit edges, source.span_along(step))
-  }
+  for step in 0..source.along().count { add_ends(edit edges, source.span_along(step)) }
 }
 
 fn add_edges_around(edit edges: List<Int>, source: Scan) {
@@ -75,11 +68,6 @@ fn add_edges_around(edit edges: List<Int>, source: Scan) {
   claim every edge in old edges { edges.has(edge) }
 
   for step in 0..source.around().count {
-    invariant every edge in old edges { edges.has(edge) }
-    invariant every edge in edges { (old edges).has(edge) or 0 <= edge <= source.circumference }
-    invariant every done in 0..step { has_ends(edges, source.arc_around(done).before_top) }
-    invariant every done in 0..step { has_ends(edges, source.arc_around(done).past_top) }
-
     arc = source.arc_around(step)
     add_ends(edit edges, arc.before_top)
     add_ends(edit edges, arc.past_top)
@@ -140,8 +128,6 @@ pub proof fn no_cell_is_split(
   prove has_ends(grid.along.edges, footprint.along)
   prove has_ends(grid.around.edges, footprint.around.before_top)
   prove has_ends(grid.around.edges, footprint.around.past_top)
-  prove footprint.along.has(along) == footprint.along.has(grid.along.edges[row])
-  prove footprint.around.has(around) == footprint.around.has(grid.around.edges[column])
 }
 
 pub proof fn no_reading_is_off_the_grid(

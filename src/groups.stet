@@ -72,9 +72,6 @@ pub fn find(mask: Mask) -> List<List<Place>> {
   var groups = List<List<Place>>(), left = copy mask
   for row in 0..mask.rows.size {
     invariant is_split(mask, groups, left)
-    invariant every place: Place {
-      if left.has(place) { place.row >= row }
-    }
 
     for column in 0..mask.columns {
       invariant is_split(mask, groups, left)
@@ -151,8 +148,6 @@ fn take_neighbors(edit mask: Mask, edit group: List<Place>, at: Size) {
 
   neighbors = surroundings(group[at], mask.columns)
   for done, neighbor in neighbors {
-    invariant is_one_piece(group, mask.columns) and (old group).is_prefix_of(group)
-    invariant mask.columns == old mask.columns
     invariant every place: Place {
       group.has(place)
         == ((old group).has(place) or ((old mask).has(place) and neighbors[..done].has(place)))

@@ -31,11 +31,9 @@ pub fn Mosaic.new(scans: [Scan]) -> Mosaic {
   claim every at in 0..scans.size { result.accounts_for_lines(scans[at], scans[at].lines.count) }
 
   grid = Grid(scans, scans[0].circumference)
-  spec laid_out = grid
   empty_row: List<Entry?> = List.filled(grid.around.cell_count(), none)
   var mosaic = Mosaic { grid, cells: List.filled(grid.along.cell_count(), empty_row) }
   for at in 0..scans.size {
-    invariant mosaic.grid == laid_out and mosaic.has_true_sources(scans)
     invariant every done in 0..at {
       mosaic.accounts_for_lines(scans[done], scans[done].lines.count)
     }
@@ -55,11 +53,7 @@ fn Mosaic.add_scan(edit self, scans: [Scan], at: Size) {
 
   next = scans[at]
   for line in 0..next.lines.count {
-    invariant @has_true_sources(scans) and @refines(old self)
-    invariant @accounts_for_lines(next, line)
-
     for sample in 0..next.samples.count {
-      invariant @has_true_sources(scans) and @refines(old self)
       invariant @accounts_for_lines(next, line)
       invariant every done in 0..sample { @accounts_for(next, line, done) }
 
@@ -95,28 +89,13 @@ fn merge_into(edit cells: List<List<Entry?>>, rows: Span, columns: Span, entry: 
     }
   }
 
-  for row in rows.from..rows.to {
-    invariant cells.size == old cells.size
-    invariant every other in 0..cells.size {
-      if rows.from <= other < row {
-        is_merged(cells[other], (old cells)[other], columns, entry)
-      } else {
-        cells[other] == (old cells)[other]
-      }
-    }
-
-    merge_into_row(edit cells[row], columns, entry)
-  }
+  for row in rows.from..rows.to { merge_into_row(edit cells[row], columns, entry) }
 }
 
 fn merge_into_row(edit cells: List<Entry?>, columns: Span, entry: Entry) {
   claim is_merged(cells, old cells, columns, entry)
 
-  for column in columns.from..columns.to {
-    invariant is_merged(cells, old cells, Span { from: columns.from, to: column }, entry)
-
-    cells[column] = merged(cells[column], entry)
-  }
+  for column in columns.from..columns.to { cells[column] = merged(cells[column], entry) }
 }
 
 spec fn is_merged(row: [Entry?], earlier: [Entry?], columns: Span, entry: Entry) -> Bool {

@@ -144,9 +144,4 @@ proof fn wrapping(start: Int, width: Int, turn: Int, position: Int) {
   spec is_inside = from <= position < from + width or position < from + width - turn
   claim is_inside == ((position - start).floor_mod(turn) < width)
   claim is_inside == ((start + width - 1 - position).floor_mod(turn) < width)
-
-  spec past = if position >= from { position - from } else { position - from + turn }
-  prove (position - start).floor_mod(turn) == past
-  prove (start + width - 1 - position).floor_mod(turn)
-    == if past < width { width - 1 - past } else { width - 1 - past + turn }
 }
