@@ -1,6 +1,4 @@
 // Reads the binary scan format, which README.md lays out.
-must not panic
-
 import crc
 import cursor
 import ./scan { Count, Direction, Length, Loss, Reading, Scan, Thickness, Travel }
@@ -68,6 +66,8 @@ fn read_scan(edit input: cursor.Cursor) -> Scan {
 }
 
 pub fn decode(file: [u8]) -> Scan fails Damage {
+  claim never panics
+
   var input = cursor.new(file.strip_prefix(magic) else fail Damage.not_a_scan)
   (decoded, checksum) = (read_scan(edit input), input.le32()) catch cursor.Error(_) {
     fail Damage.cut_short
