@@ -1,7 +1,7 @@
 // Finds and measures a map's thin patches, and the areas that need another scan.
 import ./extent { Extent }
 import ./groups { Mask, Place, is_one_piece, touches }
-import ./mosaic { Entry, Mosaic, Source }
+import ./mosaic { Mosaic }
 import ./scan { Millimeters, Reading, Thickness, millimeters }
 
 // A wall is thin if it's below this.
@@ -15,7 +15,7 @@ fn cells_where(map: Mosaic, is_wanted: fn(Reading?) -> Bool) -> Mask {
 }
 
 // A valid reading, and the lower corner of its cell.
-pub data Spot { thickness: Thickness, along: Int, around: Int, source: Source }
+pub data Spot { thickness: Thickness, along: Int, around: Int }
 
 pub data Patch {
   cells: List<Place>,
@@ -27,10 +27,12 @@ pub data Patch {
 
 // Returns the patches with the thinnest first.
 pub fn patches(map: Mosaic, limit: Limit) -> List<Patch> {
+  // No thin cell is missed, and none is counted twice.
   claim every place: Place {
     result.count(patch => patch.cells.has(place)) == if is_thin(map, place, limit) { 1 } else { 0 }
   }
 
+  // Separate patches aren't lumped together, and one isn't split, even at the top of the pipe.
   claim every patch in result { is_one_piece(patch.cells, map.grid.around.cell_count()) }
   claim every patch in result {
     every member in patch.cells {
@@ -42,12 +44,11 @@ pub fn patches(map: Mosaic, limit: Limit) -> List<Patch> {
     }
   }
 
-  thin = groups.find(
-    cells_where(
-      map,
-      reading => reading is some(:valid(thickness)) and millimeters(thickness) < limit,
-    )
+  mask = cells_where(
+    map,
+    reading => reading is some(:valid(thickness)) and millimeters(thickness) < limit,
   )
+  thin = groups.find(mask)
   measured = thin.map(cells => measure_patch(map, cells))
   prove every place: Place {
     measured.count(patch => patch.cells.has(place)) == thin.count(cells => cells.has(place))
@@ -71,13 +72,12 @@ fn measure_patch(map: Mosaic, cells: [Place]) -> Patch {
 }
 
 fn spot(map: Mosaic, place: Place) -> Spot {
-  some(Entry { reading: :valid(thickness), source }) =
-    map.cells[place.row][place.column] else panic("a thin cell has a valid reading")
+  some(:valid(thickness)) =
+    map.cells[place.row][place.column]?.reading else panic("a thin cell has a valid reading")
   Spot {
     thickness,
     along: map.grid.along.edges[place.row],
     around: map.grid.around.edges[place.column],
-    source,
   }
 }
 
@@ -95,15 +95,11 @@ pub data Gap { cells: List<Place>, extent: Extent, scans: List<u32> }
 pub data Rescans { lost_contact: List<Gap>, not_scanned: List<Gap> }
 
 pub fn rescans(map: Mosaic) -> Rescans {
+  // Only a valid reading keeps a cell off the list.
   claim every place: Place {
     result.lost_contact.count(gap => gap.cells.has(place))
         + result.not_scanned.count(gap => gap.cells.has(place))
-      == if is_on(map, place)
-          and map.cells[place.row][place.column]?.reading is not some(:valid(_)) {
-            1
-          } else {
-            0
-          }
+      == if is_unmeasured(map, place) { 1 } else { 0 }
   }
 
   Rescans {
@@ -136,4 +132,8 @@ pub spec fn is_thin(map: Mosaic, place: Place, limit: Limit) -> Bool {
   is_on(map, place)
     and map.cells[place.row][place.column]?.reading is some(:valid(thickness))
     and thickness < limit.units
+}
+
+pub spec fn is_unmeasured(map: Mosaic, place: Place) -> Bool {
+  is_on(map, place) and map.cells[place.row][place.column]?.reading is not some(:valid(_))
 }

@@ -1,5 +1,5 @@
 import ./helpers { Survey, drawn }
-import ./model { Wall }
+import ./model { Square, Wall }
 import ./scan { Scan, Span }
 
 fn thin_in(scans: [Scan]) -> List<Patch> { patches(Mosaic(scans), 5.00) }
@@ -9,8 +9,7 @@ test "a patch that crosses a scan's edge and the top is measured whole" {
     else panic("there's one patch")
   expect patch.extent
     == Extent { along: Span { from: 10, to: 20 }, around_from: 40, width: 30, area: 300 }
-  expect patch.thinnest
-    == Spot { thickness: 200, along: 10, around: 0, source: Source { scan: 1, line: 1, sample: 0 } }
+  expect patch.thinnest == Spot { thickness: 200, along: 10, around: 0 }
   expect patch.scans == [0, 1] and not patch.may_be_larger
 }
 
@@ -41,13 +40,16 @@ test "the patches match the model's" (survey: Survey) {
   expected = wall
     .groups(square => wall.thickness(square) is some(thickness) and thickness < 500)
     .map(group => {
-      thinnest = group.min_by(square => wall.thickness(square) else panic("it's thin"))
-        else panic("it has a square")
+      thinnest = group.min_by(square => thickness_at(wall, square)) else panic("it has a square")
       Patch {
         cells: [],
         extent: wall.extent(group),
-        thinnest: spot_in(wall, thinnest),
-        scans: Set.of(group.map(square => spot_in(wall, square).source.scan)).keys().sorted(),
+        thinnest: Spot {
+          thickness: u16(thickness_at(wall, thinnest)),
+          along: thinnest.along,
+          around: thinnest.around,
+        },
+        scans: Set.of(group.map(square => scan_at(wall, square))).keys().sorted(),
         may_be_larger: group
           .flat_map(square => wall.neighbors(square))
           .any(square => wall.thickness(square) is none),
@@ -58,11 +60,12 @@ test "the patches match the model's" (survey: Survey) {
     == expected.sorted_by(patch => patch.thinnest.thickness)
 }
 
-fn spot_in(wall: Wall, square: model.Square) -> Spot {
-  some(model.Taken { reading: :valid(thickness), scan, line, sample }) =
-    wall.kept(square) else panic("it's thin")
-  source = Source { scan: u32(scan), line: u16(line), sample: u16(sample) }
-  Spot { thickness, along: square.along, around: square.around, source }
+fn thickness_at(wall: Wall, square: Square) -> Int {
+  wall.thickness(square) else panic("it's thin")
+}
+
+fn scan_at(wall: Wall, square: Square) -> u32 {
+  u32(wall.kept(square)?.scan else panic("it's thin"))
 }
 
 test "lost contact across the top is one area, apart from what wasn't scanned" {

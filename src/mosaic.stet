@@ -27,6 +27,8 @@ pub fn Mosaic.new(scans: [Scan]) -> Mosaic {
   require scans.size > 0, scans.all(other => other.circumference == scans[0].circumference)
   claim result.grid.is_one_turn(scans[0].circumference)
   claim every source in scans { result.grid.fits(source) }
+
+  // Each cell holds a reading that was taken there, and no valid one taken there is thinner.
   claim result.has_true_sources(scans)
   claim every at in 0..scans.size { result.accounts_for_lines(scans[at], scans[at].lines.count) }
 
@@ -131,6 +133,7 @@ pub spec fn Mosaic.has_true_sources(self, scans: [Scan]) -> Bool {
   }
 }
 
+// Each cell that this reading covers is at least as thin as it.
 pub spec fn Mosaic.accounts_for(self, from: Scan, line: Int, sample: Int) -> Bool {
   every row in 0..@cells.size {
     every column in 0..@cells[row].size {
