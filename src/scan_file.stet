@@ -1,6 +1,7 @@
 // Reads the binary scan format, which README.md lays out.
 import crc
 import cursor
+import ./layout
 import ./scan { Count, Direction, Length, Loss, Reading, Scan, Thickness, Travel }
 
 pub const magic = "PWS1"
@@ -26,12 +27,18 @@ fn decode_reading(word: u16) -> Reading? {
   claim if word < 0xff00 { result is some(:valid(thickness)) and thickness == word }
   claim if word >= 0xfffd { result is some(:lost(_)) }
   claim if 0xff00 <= word < 0xfffd { result is none }
+  claim if result is some(reading) { layout.means(word, reading) }
 
   if Thickness.of(word) is some(thickness) { return :valid(thickness) }
   :lost(try Loss.all.first_where(loss => loss.code == word))
 }
 
 fn read_travel(edit input: cursor.Cursor) -> Travel {
+  claim succeeds == layout.is_sound_travel(old input.rest)
+  claim if succeeds {
+    layout.spells_travel(old input.rest, result) and input.rest == (old input.rest)[5..]
+  }
+
   direction = Direction.all.get(input.u8()) else fail Damage.bad_direction
   spacing = Length.of(input.le16()) else fail Damage.no_spacing
   count = Count.of(input.le16()) else fail Damage.no_readings
@@ -39,10 +46,19 @@ fn read_travel(edit input: cursor.Cursor) -> Travel {
 }
 
 fn read_readings(edit input: cursor.Cursor, count: Size) -> List<Reading> {
-  claim if succeeds { result.size == count }
+  claim succeeds == layout.has_known_words(old input.rest, count)
+  claim if succeeds {
+    result.size == count
+      and layout.spells_readings(old input.rest, result)
+      and input.rest == (old input.rest)[2 * count..]
+  }
 
   var readings = List<Reading>()
-  for _ in 0..count {
+  for done in 0..count {
+    invariant readings.size == done and layout.spells_readings(old input.rest, readings)
+    invariant input.rest == (old input.rest)[2 * done..]
+    invariant layout.has_known_words(old input.rest, done)
+
     readings.push(decode_reading(input.le16()) else fail Damage.unknown_code)
   }
 
@@ -67,6 +83,10 @@ fn read_scan(edit input: cursor.Cursor) -> Scan {
 
 pub fn decode(file: [u8]) -> Scan fails Damage {
   claim never panics
+
+  // Every sound file is accepted and no other, and the scan is the one that its bytes describe.
+  claim succeeds == layout.is_sound(file)
+  claim if succeeds { layout.spells(file, result) }
 
   var input = cursor.new(file.strip_prefix(magic) else fail Damage.not_a_scan)
   (decoded, checksum) = (read_scan(edit input), input.le32()) catch cursor.Error(_) {
