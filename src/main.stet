@@ -2,11 +2,16 @@
 import cli
 import io
 import ./findings { Limit }
+import ./layout
 import ./map_file
 import ./mosaic { Mosaic }
 import ./report
 import ./scan { Scan }
 import ./scan_file
+
+// A run writes no file but the map, and writes that only after every scan has been accepted.
+claim never uses files except [files.read, save_map]
+claim before save_map(_, _, _) { read_scans returned _ and not read_scans failed _ }
 
 // Joins thickness scans of a pipe wall into one map, and lists its thin patches and the areas that
 // need another scan.
@@ -32,6 +37,19 @@ table exit_code(failure: Failure) -> u8 {
 }
 
 fn read_scans(files: [cli.File]) -> List<Scan> {
+  // No file is skipped, none is damaged, and each scan is what its own file held.
+  claim if succeeds {
+    result.size == files.size and every at, file in files {
+      any io.read(path, _) returned bytes {
+        path == file.path() and layout.is_sound(bytes) and layout.spells(bytes, result[at])
+      }
+    }
+  }
+
+  claim if succeeds {
+    every source in result { source.circumference == result[0].circumference }
+  }
+
   var scans = List<Scan>()
   for file in files {
     bytes = io.read(file.path()) catch e { fail Failure.unusable_file("{e}") }
@@ -57,7 +75,8 @@ fn holds_a_scan(path: Path) -> Bool {
 // This looks at what the file holds, and not at the inputs' names, since `--map *.pws` would
 // overwrite a scan that isn't among them.
 fn save_map(path: Path, map: Mosaic, names: [Text]) {
-  claim before io.save_with(saved) { holds_a_scan(saved) returned false }
+  claim before io.save_with(saved) { saved == path and holds_a_scan(saved) returned false }
+  claim never uses files except [files.read, io.save_with]
 
   {
     if holds_a_scan(path) {
@@ -71,6 +90,23 @@ fn save_map(path: Path, map: Mosaic, names: [Text]) {
 }
 
 fn run(options: Options) {
+  // The map is made of all the scans that were named, and gives each its own name.
+  claim before save_map(path, saved, names) {
+    path == options.map.path()
+      and names.size == options.scans.size
+      and (every at, file in options.scans { names[at] == file.text() })
+      and any read_scans(files) returned scans { files == options.scans and saved == Mosaic(scans) }
+  }
+
+  // The report is about the map that was saved.
+  claim before report.text(reported, limit, names) {
+    limit == options.thin_below and save_map(map: reported, names: names) returned _
+  }
+
+  claim if succeeds {
+    any report.text(_, _, _) returned text { io.printed() == text.bytes }
+  }
+
   map = Mosaic(read_scans(options.scans))
   names: List<Text> = options.scans.map(file => copy file.text())
   save_map(options.map.path(), map, names)

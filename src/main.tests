@@ -69,6 +69,39 @@ test "one bad scan stops the run" with scenarios {
   })
 }
 
+test "a refused scan leaves an earlier map as it was, wherever it's named" with scenarios {
+  with_tool(() => {
+    expect run_command("--thin-below 5 --map map.csv right.pws").exit_code == 0
+    earlier = read_file("map.csv") else panic("the first run wrote a map")
+
+    var flipped = encode(drawn(["99"]))
+    flipped[22] ^= 1
+    write_file("flipped.pws", flipped)
+    write_file("cut.pws", encode(drawn(["99"]))[..24])
+    write_file("empty.pws", "")
+    write_file("other.pws", encode(drawn(["99"], circumference: 70)))
+
+    (bad, exit_code) =
+      each(("flipped.pws", 1), ("cut.pws", 1), ("empty.pws", 1), ("other.pws", 1), ("gone.pws", 2))
+    for scans in ["{bad} left.pws", "left.pws {bad} right.pws", "left.pws {bad}"] {
+      outcome = run_command("--thin-below 5 --map map.csv {scans}")
+      expect outcome.exit_code == exit_code and outcome.stdout == ""
+      expect outcome.stderr.contains(bad)
+      expect read_file("map.csv") == earlier
+    }
+  })
+}
+
+test "a run that succeeds replaces all of an earlier map" with scenarios {
+  with_tool(() => {
+    for arguments in ["map.csv left.pws right.pws", "map.csv right.pws", "fresh.csv right.pws"] {
+      expect run_command("--thin-below 5 --map {arguments}").exit_code == 0
+    }
+
+    expect read_file("map.csv") is some(replaced) and read_file("fresh.csv") == replaced
+  })
+}
+
 test "a scan is never overwritten, whether or not it's an input" with scenarios {
   with_tool(() => {
     original = read_file_bytes("left.pws")

@@ -9,3 +9,24 @@ code=0
 "$PROGRAM" --thin-below 5 --map map.csv notes.txt 2> err || code=$?
 [ "$code" = 1 ]
 grep -q "it isn't a scan file" err
+
+# A scan isn't overwritten through another name for it.
+python3 "$(dirname "$0")/../examples/make_scans.py"
+cp left.pws original
+ln -s left.pws soft.csv
+ln left.pws hard.csv
+for map in soft.csv hard.csv; do
+  code=0
+  "$PROGRAM" --thin-below 5 --map "$map" left.pws 2> err || code=$?
+  [ "$code" = 2 ]
+  grep -q "names a scan" err
+  cmp "$map" original
+done
+
+# A report that can't be written isn't taken for a clean bill of health.
+if [ -e /dev/full ]; then
+  code=0
+  "$PROGRAM" --thin-below 5 --map map.csv left.pws > /dev/full 2> err || code=$?
+  [ "$code" = 3 ]
+  grep -q "the report is incomplete" err
+fi
