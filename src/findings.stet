@@ -1,6 +1,6 @@
 // Finds and measures a map's thin patches, and the areas that need another scan.
 import ./extent { Extent }
-import ./groups { Mask, Place, is_one_piece, touches }
+import ./groups { Mask, Place, is_one_piece, is_whole, touches }
 import ./mosaic { Mosaic }
 import ./scan { Millimeters, Reading, Thickness, millimeters }
 
@@ -102,6 +102,35 @@ pub fn rescans(map: Mosaic) -> Rescans {
       == if is_unmeasured(map, place) { 1 } else { 0 }
   }
 
+  // Each cell is listed under its own reason.
+  claim every place: Place {
+    result.lost_contact.count(gap => gap.cells.has(place))
+      == if is_lost(map, place) { 1 } else { 0 }
+  }
+
+  claim every place: Place {
+    result.not_scanned.count(gap => gap.cells.has(place))
+      == if is_blank(map, place) { 1 } else { 0 }
+  }
+
+  // Separate areas aren't lumped together, and one isn't split, even at the top of the pipe.
+  spec columns = map.grid.around.cell_count()
+  claim every gap in result.lost_contact {
+    is_one_piece(gap.cells, columns) and every member in gap.cells {
+      every other: Place {
+        if is_lost(map, other) and touches(member, other, columns) { gap.cells.has(other) }
+      }
+    }
+  }
+
+  claim every gap in result.not_scanned {
+    is_one_piece(gap.cells, columns) and every member in gap.cells {
+      every other: Place {
+        if is_blank(map, other) and touches(member, other, columns) { gap.cells.has(other) }
+      }
+    }
+  }
+
   Rescans {
     lost_contact: gaps(map, cells_where(map, reading => reading is some(:lost(_)))),
     not_scanned: gaps(map, cells_where(map, reading => reading is none)),
@@ -111,6 +140,10 @@ pub fn rescans(map: Mosaic) -> Rescans {
 fn gaps(map: Mosaic, mask: Mask) -> List<Gap> {
   claim every place: Place {
     result.count(gap => gap.cells.has(place)) == if mask.has(place) { 1 } else { 0 }
+  }
+
+  claim every gap in result {
+    is_one_piece(gap.cells, mask.columns) and is_whole(gap.cells, mask)
   }
 
   groups.find(mask).map(cells => Gap {
@@ -136,4 +169,12 @@ pub spec fn is_thin(map: Mosaic, place: Place, limit: Limit) -> Bool {
 
 pub spec fn is_unmeasured(map: Mosaic, place: Place) -> Bool {
   is_on(map, place) and map.cells[place.row][place.column]?.reading is not some(:valid(_))
+}
+
+pub spec fn is_lost(map: Mosaic, place: Place) -> Bool {
+  is_on(map, place) and map.cells[place.row][place.column]?.reading is some(:lost(_))
+}
+
+pub spec fn is_blank(map: Mosaic, place: Place) -> Bool {
+  is_on(map, place) and map.cells[place.row][place.column] is none
 }
