@@ -44,6 +44,16 @@ pub fn patches(map: Mosaic, limit: Limit) -> List<Patch> {
     }
   }
 
+  // What the report says of each patch is true of its cells.
+  claim every patch in result { is_thinnest_of(patch.thinnest, map, patch.cells) }
+  claim every patch in result { patch.may_be_larger == not is_enclosed(map, patch.cells) }
+  claim every patch in result { are_sources_of(patch.scans, map, patch.cells) }
+
+  // The thinnest comes first.
+  claim every i in 1..result.size {
+    result[i - 1].thinnest.thickness <= result[i].thinnest.thickness
+  }
+
   mask = cells_where(
     map,
     reading => reading is some(:valid(thickness)) and millimeters(thickness) < limit,
@@ -59,6 +69,9 @@ pub fn patches(map: Mosaic, limit: Limit) -> List<Patch> {
 
 fn measure_patch(map: Mosaic, cells: [Place]) -> Patch {
   claim result.cells == cells
+  claim is_thinnest_of(result.thinnest, map, cells)
+  claim result.may_be_larger == not is_enclosed(map, cells)
+  claim are_sources_of(result.scans, map, cells)
 
   thinnest = cells.min_by(place => (spot(map, place).thickness, place.row, place.column))
     else panic("a patch has a cell")
@@ -82,6 +95,8 @@ fn spot(map: Mosaic, place: Place) -> Spot {
 }
 
 fn borders_the_unknown(map: Mosaic, place: Place) -> Bool {
+  claim result == not is_surrounded(map, place)
+
   groups.surroundings(place, map.grid.around.cell_count()).any(other => {
     row = map.cells.get(other.row) else return true  // It's past an end of the map.
     row[other.column]?.reading is not some(:valid(_))
@@ -131,6 +146,11 @@ pub fn rescans(map: Mosaic) -> Rescans {
     }
   }
 
+  // What the report says of each area is true of its cells.
+  claim every gap in result.lost_contact + result.not_scanned {
+    are_sources_of(gap.scans, map, gap.cells)
+  }
+
   Rescans {
     lost_contact: gaps(map, cells_where(map, reading => reading is some(:lost(_)))),
     not_scanned: gaps(map, cells_where(map, reading => reading is none)),
@@ -154,6 +174,8 @@ fn gaps(map: Mosaic, mask: Mask) -> List<Gap> {
 }
 
 fn source_scans(map: Mosaic, cells: [Place]) -> List<u32> {
+  claim are_sources_of(result, map, cells)
+
   Set.of(cells.filter_map(place => map.cells[place.row][place.column]?.source.scan)).keys().sorted()
 }
 
@@ -177,4 +199,49 @@ pub spec fn is_lost(map: Mosaic, place: Place) -> Bool {
 
 pub spec fn is_blank(map: Mosaic, place: Place) -> Bool {
   is_on(map, place) and map.cells[place.row][place.column] is none
+}
+
+// The thickness of a cell's valid reading. It's none for a place that's off the map.
+pub spec fn thickness_in(map: Mosaic, place: Place) -> Thickness? {
+  if is_on(map, place) and map.cells[place.row][place.column]?.reading is some(:valid(thickness)) {
+    thickness
+  } else {
+    none
+  }
+}
+
+// The spot is the corner of one of the cells and has its thickness, and none of them is thinner.
+pub spec fn is_thinnest_of(thinnest: Spot, map: Mosaic, cells: [Place]) -> Bool {
+  (every place in cells {
+    thickness_in(map, place) is some(other) and thinnest.thickness <= other
+  })
+    and any place in cells {
+      thickness_in(map, place) == thinnest.thickness
+        and thinnest.along == map.grid.along.edges[place.row]
+        and thinnest.around == map.grid.around.edges[place.column]
+    }
+}
+
+// There's a valid reading on every side of the cells, and at every corner.
+pub spec fn is_enclosed(map: Mosaic, cells: [Place]) -> Bool {
+  every place in cells { is_surrounded(map, place) }
+}
+
+// Only the columns are limited, so a cell at an end of the map is never surrounded.
+spec fn is_surrounded(map: Mosaic, place: Place) -> Bool {
+  columns = map.grid.around.cell_count()
+  every other: Place {
+    if 0 <= other.column < columns and touches(place, other, columns) {
+      thickness_in(map, other) is not none
+    }
+  }
+}
+
+// The list has just the scans whose readings the cells hold.
+pub spec fn are_sources_of(scans: [u32], map: Mosaic, cells: [Place]) -> Bool {
+  every scan: u32 {
+    scans.has(scan) == any place in cells {
+      is_on(map, place) and map.cells[place.row][place.column]?.source.scan == scan
+    }
+  }
 }
