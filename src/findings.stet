@@ -45,6 +45,7 @@ pub fn patches(map: Mosaic, limit: Limit) -> List<Patch> {
   }
 
   // What the report says of each patch is true of its cells.
+  claim every patch in result { patch.extent.describes(map.grid, patch.cells) }
   claim every patch in result { is_thinnest_of(patch.thinnest, map, patch.cells) }
   claim every patch in result { patch.may_be_larger == not is_enclosed(map, patch.cells) }
   claim every patch in result { are_sources_of(patch.scans, map, patch.cells) }
@@ -68,7 +69,8 @@ pub fn patches(map: Mosaic, limit: Limit) -> List<Patch> {
 }
 
 fn measure_patch(map: Mosaic, cells: [Place]) -> Patch {
-  claim result.cells == cells
+  proved require extent.is_piece_of(map.grid, cells)
+  claim result.cells == cells and result.extent.describes(map.grid, cells)
   claim is_thinnest_of(result.thinnest, map, cells)
   claim result.may_be_larger == not is_enclosed(map, cells)
   claim are_sources_of(result.scans, map, cells)
@@ -148,7 +150,7 @@ pub fn rescans(map: Mosaic) -> Rescans {
 
   // What the report says of each area is true of its cells.
   claim every gap in result.lost_contact + result.not_scanned {
-    are_sources_of(gap.scans, map, gap.cells)
+    gap.extent.describes(map.grid, gap.cells) and are_sources_of(gap.scans, map, gap.cells)
   }
 
   Rescans {
@@ -158,6 +160,7 @@ pub fn rescans(map: Mosaic) -> Rescans {
 }
 
 fn gaps(map: Mosaic, mask: Mask) -> List<Gap> {
+  proved require mask.rows.size == map.cells.size, mask.columns == map.grid.around.cell_count()
   claim every place: Place {
     result.count(gap => gap.cells.has(place)) == if mask.has(place) { 1 } else { 0 }
   }

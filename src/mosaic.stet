@@ -8,6 +8,7 @@ pub data Entry { reading: Reading, source: Source }
 
 // A cell is none if no scan reached it.
 pub type Mosaic { pub readonly grid: Grid, pub readonly cells: List<List<Entry?>> }
+  claim @grid.around.edges[0] == 0
   claim @cells.size == @grid.along.edges.size - 1
   claim every row in @cells { row.size == @grid.around.edges.size - 1 }
 
