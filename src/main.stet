@@ -77,6 +77,7 @@ fn holds_a_scan(path: Path) -> Bool {
 fn save_map(path: Path, map: Mosaic, names: [Text]) {
   claim before io.save_with(saved) { saved == path and holds_a_scan(saved) returned false }
   claim never uses files except [files.read, io.save_with]
+  claim before map_file.write(written, given, _) { written == map and given == names }
 
   {
     if holds_a_scan(path) {

@@ -1,5 +1,6 @@
 // Writes the combined map as CSV.
 import csv
+import ./grid { Axis }
 import ./mosaic { Entry, Mosaic }
 import ./scan { Span, millimeters }
 
@@ -10,23 +11,74 @@ const header: List<Text> = [
 
 // Passes the file to `add` a row of the grid at a time. `names` has a name for each scan.
 pub fn write<E>(map: Mosaic, names: [Text], add: fn([u8]) fails E) {
+  // Each row of the grid is written, under its own position.
+  claim before write_ring(_, along, around, cells, given) {
+    row = write_ring.calls.size
+    row < map.cells.size
+      and along == map.grid.along.span(row)
+      and around == map.grid.around
+      and cells == map.cells[row]
+      and given == names
+  }
+
+  claim if succeeds { write_ring.calls.size == map.cells.size }
+
   var out = csv.Writer.for_people(',', line_ending: :lf)
   out.write_row(header)
   for row, cells in map.cells {
-    var column = 0
-
-    // Other scans' edges can cut one reading into many cells, so equal neighbors share a line.
-    for run in cells.chunks_by(cell => cell) {
-      edges = map.grid.around.edges
-      write_span(edit out, map.grid.along.span(row))
-      write_span(edit out, Span { from: edges[column], to: edges[column + run.size] })
-      write_contents(edit out, run[0], names)
-      out.end_row()
-      column += run.size
-    }
-
+    write_ring(edit out, map.grid.along.span(row), map.grid.around, cells, names)
     add(out.take_text())
   }
+}
+
+// Other scans' edges can cut one reading into many cells, so equal neighbors share a line.
+fn write_ring(edit out: csv.Writer, along: Span, around: Axis, cells: [Entry?], names: [Text]) {
+  proved require cells.size == around.cell_count()
+
+  // A line shows what each cell under it holds, so it can't paint over a thin or a lost one.
+  claim before write_line(_, rings, arc, shown, given) {
+    rings == along and given == names and every column in 0..cells.size {
+      if arc.from < around.edges[column + 1] and around.edges[column] < arc.to {
+        cells[column] == shown
+      }
+    }
+  }
+
+  // The lines cover the ring exactly once.
+  claim before write_line(_, _, arc, _, _) {
+    around.edges[0] <= arc.from < arc.to <= around.edges[cells.size]
+      and every write_line(_, _, earlier, _, _) returned _ { earlier.to <= arc.from }
+  }
+
+  claim every column in 0..cells.size {
+    any write_line(_, _, arc, _, _) returned _ {
+      arc.from <= around.edges[column] and around.edges[column + 1] <= arc.to
+    }
+  }
+
+  var from = 0
+  while from < cells.size {
+    invariant 0 <= from <= cells.size
+    invariant every write_line(_, _, earlier, _, _) returned _ { earlier.to <= around.edges[from] }
+    invariant every column in 0..from {
+      any write_line(_, _, arc, _, _) returned _ {
+        arc.from <= around.edges[column] and around.edges[column + 1] <= arc.to
+      }
+    }
+
+    cell = cells[from]
+    to = from + (cells[from..].find_where(other => other != cell) else cells.size - from)
+    run = Span { from: around.edges[from], to: around.edges[to] }
+    write_line(edit out, along, run, cell, names)
+    from = to
+  }
+}
+
+fn write_line(edit out: csv.Writer, along: Span, around: Span, cell: Entry?, names: [Text]) {
+  write_span(edit out, along)
+  write_span(edit out, around)
+  write_contents(edit out, cell, names)
+  out.end_row()
 }
 
 fn write_span(edit out: csv.Writer, span: Span) {
