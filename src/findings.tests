@@ -1,5 +1,5 @@
 import ./helpers { Survey, drawn }
-import ./model { Square, Wall }
+import ./model { Wall }
 import ./scan { Scan, Span }
 
 fn thin_in(scans: [Scan]) -> List<Patch> { patches(Mosaic(scans), 5.00) }
@@ -36,36 +36,8 @@ test "a patch at an end of the map may be larger" {
 }
 
 test "the patches match the model's" (survey: Survey) {
-  wall = Wall(survey.scans())
-  expected = wall
-    .groups(square => wall.thickness(square) is some(thickness) and thickness < 500)
-    .map(group => {
-      thinnest = group.min_by(square => thickness_at(wall, square)) else panic("it has a square")
-      Patch {
-        cells: [],
-        extent: wall.extent(group),
-        thinnest: Spot {
-          thickness: u16(thickness_at(wall, thinnest)),
-          along: thinnest.along,
-          around: thinnest.around,
-        },
-        scans: Set.of(group.map(square => scan_at(wall, square))).keys().sorted(),
-        may_be_larger: group
-          .flat_map(square => wall.neighbors(square))
-          .any(square => wall.thickness(square) is none),
-      }
-    })
-
   expect thin_in(survey.scans()).map(patch => Patch { ..patch, cells: [] })
-    == expected.sorted_by(patch => patch.thinnest.thickness)
-}
-
-fn thickness_at(wall: Wall, square: Square) -> Int {
-  wall.thickness(square) else panic("it's thin")
-}
-
-fn scan_at(wall: Wall, square: Square) -> u32 {
-  u32(wall.kept(square)?.scan else panic("it's thin"))
+    == Wall(survey.scans()).patches(500)
 }
 
 test "lost contact across the top is one area, apart from what wasn't scanned" {
@@ -89,13 +61,7 @@ test "a millimeter between two scans needs another" {
 }
 
 test "the areas to scan again match the model's" (survey: Survey) {
-  wall = Wall(survey.scans())
-  found = rescans(Mosaic(survey.scans()))
-  lost = wall.groups(square => wall.kept(square)?.reading is some(:lost(_)))
-  expect found.lost_contact.map(gap => gap.extent) == lost.map(group => wall.extent(group))
-  expect found.lost_contact.map(gap => gap.scans.map(at => Int(at))) == lost.map(
-    group => Set.of(group.filter_map(square => wall.kept(square)?.scan)).keys().sorted()
-  )
-  expect found.not_scanned.map(gap => gap.extent)
-    == wall.groups(square => wall.kept(square) is none).map(group => wall.extent(group))
+  (found, expected) = (rescans(Mosaic(survey.scans())), Wall(survey.scans()).rescans())
+  expect found.lost_contact.map(gap => Gap { ..gap, cells: [] }) == expected.lost_contact
+  expect found.not_scanned.map(gap => Gap { ..gap, cells: [] }) == expected.not_scanned
 }

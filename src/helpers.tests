@@ -1,6 +1,7 @@
 // Scans for the tests, and a writer for their files.
 import crc
-import ./scan { Count, Direction, Length, Reading, Scan, Travel }
+import random
+import ./scan { Count, Direction, Length, Loss, Reading, Scan, Travel }
 
 pub fn travel(direction: Direction, spacing: Length, count: Count) -> Travel {
   Travel { direction, spacing, count }
@@ -117,4 +118,32 @@ pub fn Survey.scans(self) -> List<Scan> {
   }
 
   scans
+}
+
+// Two to five scans of a wall that's mostly 6 mm or more, with scattered pits and lost readings. A
+// Survey is too small and crowded to have many separate patches.
+pub fn pitted(seed: u64) -> List<Scan> {
+  var rng = random.new(seed)
+  circumference = 20 + rng.below(12)
+  List.filled_by(2 + rng.below(4), _ => {
+    along = travel(Direction.all[rng.below(2)], 1 + rng.below(2), 4 + rng.below(9))
+    around = travel(Direction.all[2 + rng.below(2)], 1 + rng.below(2), 4 + rng.below(14))
+    (samples, lines) = if rng.below(2) == 0 { (around, along) } else { (along, around) }
+    Scan {
+      circumference,
+      origin_along: i32(rng.below(21) - 10),
+      origin_around: u16(rng.below(circumference)),
+      samples,
+      lines,
+      readings: List.filled_by(along.count * around.count, _ => pitted_reading(edit rng)),
+    }
+  })
+}
+
+fn pitted_reading(edit rng: random.Rng) -> Reading {
+  match rng.below(14) {
+    0 => :valid(u16(rng.below(600)))
+    1 => :lost(Loss.all[rng.below(3)])
+    else => :valid(u16(600 + rng.below(900)))
+  }
 }

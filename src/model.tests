@@ -1,6 +1,7 @@
 // A slow model of the rules, which works a square millimeter at a time and has no grid. It uses the
 // program's types, but none of its functions.
 import ./extent { Extent }
+import ./findings { Gap, Patch, Rescans, Spot }
 import ./scan { Direction, Reading, Scan, Span }
 
 pub data Square { along: Int, around: Int }
@@ -106,4 +107,43 @@ pub fn Wall.extent(self, group: [Square]) -> Extent {
   (width, around_from) = arcs.sorted()[0]
   along = Span { from: group[0].along, to: group[group.size - 1].along + 1 }
   Extent { along, around_from, width, area: group.size }
+}
+
+// The patches that are thinner than `limit` hundredths. The model has no cells to list.
+pub fn Wall.patches(self, limit: Int) -> List<Patch> {
+  @groups(square => @thickness(square) is some(thickness) and thickness < limit)
+    .map(group => {
+      thinnest = group.min_by(square => @thickness_at(square)) else panic("it has a square")
+      Patch {
+        cells: [],
+        extent: @extent(group),
+        thinnest: Spot {
+          thickness: u16(@thickness_at(thinnest)),
+          along: thinnest.along,
+          around: thinnest.around,
+        },
+        scans: @sources(group),
+        may_be_larger: group
+          .flat_map(square => @neighbors(square))
+          .any(square => @thickness(square) is none),
+      }
+    })
+    .sorted_by(patch => patch.thinnest.thickness)
+}
+
+fn Wall.thickness_at(self, square: Square) -> Int { @thickness(square) else panic("it's thin") }
+
+pub fn Wall.rescans(self) -> Rescans {
+  Rescans {
+    lost_contact: @gaps(square => @kept(square)?.reading is some(:lost(_))),
+    not_scanned: @gaps(square => @kept(square) is none),
+  }
+}
+
+fn Wall.gaps(self, is_chosen: fn(Square) -> Bool) -> List<Gap> {
+  @groups(is_chosen).map(group => Gap { cells: [], extent: @extent(group), scans: @sources(group) })
+}
+
+fn Wall.sources(self, group: [Square]) -> List<u32> {
+  Set.of(group.filter_map(square => @kept(square)?.scan)).keys().sorted().map(at => u32(at))
 }

@@ -1,4 +1,6 @@
-import ./helpers { drawn }
+import ./helpers { Survey, drawn, pitted }
+import ./model { Wall }
+import ./scan { Scan }
 
 test "an arc says when it goes over the top" {
   expect arc_text(40, 20, 60) == "40 to 60"
@@ -35,4 +37,98 @@ test "the thinnest patch comes first" {
 
     Areas
     """)
+}
+
+// The report with a | for the padding between columns, which the fixed cases check.
+fn printed(scans: [Scan], limit: Int) -> List<Text> {
+  names = List.filled_by(scans.size, at => "scan{at}")
+  text(Mosaic(scans), Limit.units(limit), names)
+    .lines()
+    .map(
+      line => line.split_text("  ").map(cell => cell.trim()).filter(cell => cell != "").join("|")
+    )
+}
+
+// What `printed` should give, from the model and with none of the report's code.
+fn expected(wall: Wall, limit: Int, scan_count: Int) -> List<Text> {
+  (patches, rescans, squares) = (wall.patches(limit), wall.rescans(), wall.squares())
+  var lines: List<Text> = [
+    "Joined {scan_count} {if scan_count == 1 { "scan" } else { "scans" }} of a pipe "
+      + "{wall.circumference} mm around, "
+      + "from {squares[0].along} to {squares[squares.size - 1].along + 1} mm along.",
+    "Lengths are in mm and areas in mm2. Around runs clockwise from the top.",
+    "",
+    "Patches thinner than {hundredths(limit)} mm: {patches.size}",
+  ]
+
+  if patches.size > 0 {
+    lines.push("Patch|Thinnest|At|Along|Around|Length|Width|Area|Edge|Scans")
+  }
+
+  for at, patch in patches {
+    (spot, edge) = (patch.thinnest, if patch.may_be_larger { "open" } else { "closed" })
+    lines.push(
+      "P{at + 1}|{hundredths(spot.thickness)}|{spot.along}, {spot.around}|"
+        + "{box(patch.extent, wall.circumference)}|{edge}{sources(patch.scans)}"
+    )
+  }
+
+  if patches.any(patch => patch.may_be_larger) {
+    lines.push("An open patch touches metal that wasn't measured, so it may be larger.")
+  }
+
+  gaps = rescans.lost_contact + rescans.not_scanned
+  lines += ["", "Areas that need another scan: {gaps.size}"]
+  if gaps.size > 0 {
+    lines.push("Rescan|Reason|Along|Around|Length|Width|Area|Scans")
+  }
+
+  for at, gap in gaps {
+    reason = if at < rescans.lost_contact.size { "lost contact" } else { "not scanned" }
+    lines.push("R{at + 1}|{reason}|{box(gap.extent, wall.circumference)}{sources(gap.scans)}")
+  }
+
+  lines
+}
+
+fn hundredths(count: Int) -> Text { "{count / 100}.{(count % 100).zero_pad(2)}" }
+
+fn box(size: Extent, circumference: Int) -> Text {
+  Extent { along, around_from, width, area } = size
+  end = (around_from + width - 1) % circumference + 1
+  around = if width == circumference {
+    "all the way"
+  } else if end > around_from {
+    "{around_from} to {end}"
+  } else {
+    "{around_from} over top to {end}"
+  }
+
+  "{along.from} to {along.to}|{around}|{along.to - along.from}|{width}|{area}"
+}
+
+fn sources(scans: [u32]) -> Text {
+  if scans.is_empty() { "" } else { "|" + scans.map(at => "scan{at}").join(", ") }
+}
+
+type LimitInHundredths = Int where 1 <= it <= 1000
+
+test "the report has just the model's patches and areas" (survey: Survey) {
+  scans = survey.scans()
+  expect printed(scans, 500) == expected(Wall(scans), 500, scans.size)
+}
+
+test "the report of a pitted wall does too, at any limit" (seed: u64, limit: LimitInHundredths) {
+  scans = pitted(seed)
+  expect printed(scans, limit) == expected(Wall(scans), limit, scans.size)
+}
+
+test "a long report leaves nothing out" {
+  var lines = List<Text>()
+  for at in 0..120 { lines += ["9{at % 5}99x9", "999999"] }
+  scans = [drawn(lines.map(line => line[..]), spacing: 1, circumference: 6)]
+  report = printed(scans, 500)
+  expect report == expected(Wall(scans), 500, 1)
+  expect report.has("P120|4.00|238, 1|238 to 239|1 to 2|1|1|1|closed|scan0")
+  expect report.has("R120|lost contact|238 to 239|4 to 5|1|1|1|scan0")
 }
