@@ -147,3 +147,36 @@ fn pitted_reading(edit rng: random.Rng) -> Reading {
     else => :valid(u16(600 + rng.below(900)))
   }
 }
+
+// Blows a small survey up to the sizes that a file allows, and moves it along the pipe. Each of the
+// model's squares then stands for a rectangle of `along` by `around`.
+pub data Zoom { along: AlongZoom = 1, around: AroundZoom = 1, shift: Shift = 0 }
+
+// These keep a Sketch's spacings, circumference and origin within their fields.
+pub type AlongZoom = Int where 1 <= it <= 16_383
+pub type AroundZoom = Int where 1 <= it <= 5041
+pub type Shift = Int where -2_147_418_116 <= it <= 2_147_418_115
+
+// The drawn zoom, and the largest at each far end of the pipe.
+pub fn Zoom.with_extremes(self) -> [Zoom; 3] {
+  largest = Zoom { along: 16_383, around: 5041 }
+  [self, Zoom { ..largest, shift: -2_147_418_116 }, Zoom { ..largest, shift: 2_147_418_115 }]
+}
+
+pub fn Zoom.position(self, along: Int) -> Int { along * @along + @shift }
+
+pub fn Zoom.scans(self, scans: [Scan]) -> List<Scan> {
+  scans.map(source => Scan {
+    circumference: source.circumference * @around,
+    origin_along: i32(@position(source.origin_along)),
+    origin_around: u16(Int(source.origin_around) * @around),
+    samples: @travel(source.samples),
+    lines: @travel(source.lines),
+    readings: source.readings,
+  })
+}
+
+fn Zoom.travel(self, small: Travel) -> Travel {
+  factor = if small.direction is :clockwise | :counterclockwise { @around } else { @along }
+  Travel { ..small, spacing: small.spacing * factor }
+}

@@ -1,4 +1,4 @@
-import ./helpers { Survey, drawn }
+import ./helpers { Survey, Zoom, drawn, pitted }
 import ./model { Square, Wall }
 import ./scan { Scan }
 
@@ -40,13 +40,21 @@ fn expected_fields(wall: Wall, square: Square) -> Text {
   }
 }
 
-test "the file has each square millimeter once, as the model does" (survey: Survey) {
-  wall = Wall(survey.scans())
+fn unscaled(distance: Int, factor: Int) -> Int {
+  expect distance % factor == 0
+  distance / factor
+}
+
+fn expect_model(scans: [Scan], zoom: Zoom = Zoom {}) {
+  wall = Wall(scans)
+  names = List.filled_by(scans.size, at => "scan{at}")
   var seen = Set<Square>()
-  for fields in csv.rows(text_of(survey.scans(), ["scan0", "scan1", "scan2", "scan3"]), ',')[1..] {
+  for fields in csv.rows(text_of(zoom.scans(scans), names), ',')[1..] {
     bounds = fields[..4].map(field => field.to_int() else panic("a bound is a number"))
-    for along in bounds[0]..bounds[1] {
-      for around in bounds[2]..bounds[3] {
+    rings = bounds[..2].map(bound => unscaled(bound - zoom.shift, zoom.along))
+    arc = bounds[2..].map(bound => unscaled(bound, zoom.around))
+    for along in rings[0]..rings[1] {
+      for around in arc[0]..arc[1] {
         square = Square { along, around }
         expect fields[4..].join(",") == expected_fields(wall, square)
         expect not seen.has(square)
@@ -56,4 +64,19 @@ test "the file has each square millimeter once, as the model does" (survey: Surv
   }
 
   expect seen == Set.of(wall.squares())
+}
+
+test "the file has each square millimeter once, as the model does" (survey: Survey) {
+  expect_model(survey.scans())
+}
+
+test "so does that of a pitted wall, with more readings and thicknesses" (seed: u64) {
+  expect_model(pitted(seed))
+}
+
+test "a huge pipe far from the datum has a small one's map, to scale" (
+  survey: Survey,
+  drawn_zoom: Zoom,
+) {
+  for zoom in drawn_zoom.with_extremes() { expect_model(survey.scans(), zoom) }
 }

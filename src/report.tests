@@ -1,4 +1,4 @@
-import ./helpers { Survey, drawn, pitted }
+import ./helpers { Survey, Zoom, drawn, pitted }
 import ./model { Wall }
 import ./scan { Scan }
 
@@ -50,12 +50,14 @@ fn printed(scans: [Scan], limit: Int) -> List<Text> {
 }
 
 // What `printed` should give, from the model and with none of the report's code.
-fn expected(wall: Wall, limit: Int, scan_count: Int) -> List<Text> {
+fn expected(wall: Wall, limit: Int, scan_count: Int, zoom: Zoom = Zoom {}) -> List<Text> {
   (patches, rescans, squares) = (wall.patches(limit), wall.rescans(), wall.squares())
+  circumference = wall.circumference * zoom.around
+  (from, to) = (squares[0].along, squares[squares.size - 1].along + 1)
   var lines: List<Text> = [
     "Joined {scan_count} {if scan_count == 1 { "scan" } else { "scans" }} of a pipe "
-      + "{wall.circumference} mm around, "
-      + "from {squares[0].along} to {squares[squares.size - 1].along + 1} mm along.",
+      + "{circumference} mm around, "
+      + "from {zoom.position(from)} to {zoom.position(to)} mm along.",
     "Lengths are in mm and areas in mm2. Around runs clockwise from the top.",
     "",
     "Patches thinner than {hundredths(limit)} mm: {patches.size}",
@@ -68,8 +70,9 @@ fn expected(wall: Wall, limit: Int, scan_count: Int) -> List<Text> {
   for at, patch in patches {
     (spot, edge) = (patch.thinnest, if patch.may_be_larger { "open" } else { "closed" })
     lines.push(
-      "P{at + 1}|{hundredths(spot.thickness)}|{spot.along}, {spot.around}|"
-        + "{box(patch.extent, wall.circumference)}|{edge}{sources(patch.scans)}"
+      "P{at + 1}|{hundredths(spot.thickness)}|"
+        + "{zoom.position(spot.along)}, {spot.around * zoom.around}|"
+        + "{box(patch.extent, zoom, circumference)}|{edge}{sources(patch.scans)}"
     )
   }
 
@@ -85,7 +88,7 @@ fn expected(wall: Wall, limit: Int, scan_count: Int) -> List<Text> {
 
   for at, gap in gaps {
     reason = if at < rescans.lost_contact.size { "lost contact" } else { "not scanned" }
-    lines.push("R{at + 1}|{reason}|{box(gap.extent, wall.circumference)}{sources(gap.scans)}")
+    lines.push("R{at + 1}|{reason}|{box(gap.extent, zoom, circumference)}{sources(gap.scans)}")
   }
 
   lines
@@ -93,8 +96,9 @@ fn expected(wall: Wall, limit: Int, scan_count: Int) -> List<Text> {
 
 fn hundredths(count: Int) -> Text { "{count / 100}.{(count % 100).zero_pad(2)}" }
 
-fn box(size: Extent, circumference: Int) -> Text {
-  Extent { along, around_from, width, area } = size
+fn box(size: Extent, zoom: Zoom, circumference: Int) -> Text {
+  (from, to) = (zoom.position(size.along.from), zoom.position(size.along.to))
+  (around_from, width) = (size.around_from * zoom.around, size.width * zoom.around)
   end = (around_from + width - 1) % circumference + 1
   around = if width == circumference {
     "all the way"
@@ -104,7 +108,7 @@ fn box(size: Extent, circumference: Int) -> Text {
     "{around_from} over top to {end}"
   }
 
-  "{along.from} to {along.to}|{around}|{along.to - along.from}|{width}|{area}"
+  "{from} to {to}|{around}|{to - from}|{width}|{size.area * zoom.along * zoom.around}"
 }
 
 fn sources(scans: [u32]) -> Text {
@@ -121,6 +125,16 @@ test "the report has just the model's patches and areas" (survey: Survey) {
 test "the report of a pitted wall does too, at any limit" (seed: u64, limit: LimitInHundredths) {
   scans = pitted(seed)
   expect printed(scans, limit) == expected(Wall(scans), limit, scans.size)
+}
+
+test "a huge pipe far from the datum has a small one's report, to scale" (
+  survey: Survey,
+  drawn_zoom: Zoom,
+) {
+  (scans, wall) = (survey.scans(), Wall(survey.scans()))
+  for zoom in drawn_zoom.with_extremes() {
+    expect printed(zoom.scans(scans), 500) == expected(wall, 500, scans.size, zoom)
+  }
 }
 
 test "a long report leaves nothing out" {
