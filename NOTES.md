@@ -32,3 +32,4 @@
 - `--thin-below` has at most two decimals. More are refused, and not rounded.
 - `--map` replaces any file but a scan. It can't be a pipe.
 - In the map, a scan's name gets a `'` in front if a spreadsheet would run it as a formula.
+- The map is CSV, and any field may be in quotes. All are on a line with a negative position along.
