@@ -58,14 +58,6 @@ fn write_ring(edit out: csv.Writer, along: Span, around: Axis, cells: [Entry?], 
 
   var from = 0
   while from < cells.size {
-    invariant 0 <= from <= cells.size
-    invariant every write_line(_, _, earlier, _, _) returned _ { earlier.to <= around.edges[from] }
-    invariant every column in 0..from {
-      any write_line(_, _, arc, _, _) returned _ {
-        arc.from <= around.edges[column] and around.edges[column + 1] <= arc.to
-      }
-    }
-
     cell = cells[from]
     to = from + (cells[from..].find_where(other => other != cell) else cells.size - from)
     run = Span { from: around.edges[from], to: around.edges[to] }

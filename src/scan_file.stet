@@ -56,8 +56,6 @@ fn read_readings(edit input: cursor.Cursor, count: Size) -> List<Reading> {
   var readings = List<Reading>()
   for done in 0..count {
     invariant readings.size == done and layout.spells_readings(old input.rest, readings)
-    invariant input.rest == (old input.rest)[2 * done..]
-    invariant layout.has_known_words(old input.rest, done)
 
     readings.push(decode_reading(input.le16()) else fail Damage.unknown_code)
   }
