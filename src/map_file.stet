@@ -15,7 +15,8 @@ pub fn write<E>(map: Mosaic, names: [Text], add: fn([u8]) fails E) {
   claim before write_ring(_, along, around, cells, given) {
     row = write_ring.calls.size
     row < map.cells.size
-      and along == map.grid.along.span(row)
+      and along.from == map.grid.along.edges[row]
+      and along.to == map.grid.along.edges[row + 1]
       and around == map.grid.around
       and cells == map.cells[row]
       and given == names
