@@ -75,23 +75,47 @@ same number of samples, and every line is swept in the same direction. Numbers a
   one spacing by the other. A scan may cross the top, and may go more than once around.
 
 ## What's proved, and what's tested
-Proved, for any scans once they've been read:
+The proofs say what's true of a run that finishes. Only the scan reader is also proved never to
+panic, and nothing is proved about time or memory.
+
+**Proved of reading the scans:**
+- A file is accepted if it has the layout above and the right checksum, and refused otherwise.
+- A scan has its file's header, and each reading is the word at its line and sample. So a code is
+  never taken for a thickness.
+- The map is made of every file that was named, each under its own name. If one can't be read, is
+  refused or has another circumference, no file is changed and no report is made.
+
+**Proved of the map:**
 - Every reading lies on the grid, and covers all of a cell or none of it.
 - A cell that any valid reading covers holds the thinnest of them. It holds lost contact only if no
   valid reading covers it, and is blank only if no reading does.
 - A cell's source is a reading that was taken at that place and has that value.
+- The map's lines cover the grid once, and each is made from what every cell under it holds. This
+  proof stops at a line's values. Writing them as CSV is only tested.
+
+**Proved of the patches and the areas to scan again:**
 - Every thin cell is in exactly one patch, and no other cell is in any. Thin cells that touch are in
   the same patch, even across the top, and each patch is in one piece.
-- Every cell without a valid reading is in exactly one area to scan again, and no other cell is.
+- Every cell without a valid reading is in exactly one area, under the right reason, and no other
+  cell is in any. Cells that touch and have the same reason are in the same area, even across the
+  top, and each area is in one piece.
+- A patch's thinnest reading is that of the cell at `At`, and none of its cells is thinner. Patches
+  are in order, thinnest first.
+- A patch is closed if it has a valid reading on every side and corner, and open otherwise.
+- The box of a patch or an area holds all of its cells and is no larger than it has to be, even
+  across the top. Its `Area` is the sum of those cells, and its scans are their sources.
+- These proofs stop at the values that the report is made from. Wording them is only tested. It's
+  proved that the report is made from the map that was saved, and that a run which succeeds prints
+  all of it.
 
-It's also proved that no file makes the scan reader panic, and that it never decodes a code as a
-thickness.
-
-Only tested:
-- Reading the header and the order of the readings, and refusing damaged files.
-- The measurements of patches and areas, whether a patch is open, and the map's text. These are
-  compared with a slow model that works a square millimeter at a time.
-- The report's text and the exit codes.
+**Only tested:**
+- The text of the map and of the report. On drawn scans, each line is compared with a slow model
+  that works a square millimeter at a time, and again with those scans scaled up to the largest
+  spacings and origins. test/limits.py runs the built program on the largest counts.
+- Which reading is named on a tie, the order of areas and of a row's scans, and that the map goes no
+  further along than the scans do. The same model checks these.
+- The options, the messages and the exit codes.
 - That a kill, a power loss or a failing disk leaves the old map or the new one.
 
-Before each save, the program checks that `--map` doesn't name a scan.
+**Checked on every run:** that `--map` doesn't name a scan. It's proved that the map is the only
+file that a run saves, and that this check has passed first. Recognizing a scan is only tested.
