@@ -30,3 +30,9 @@ if [ -e /dev/full ]; then
   [ "$code" = 3 ]
   grep -q "the report is incomplete" err
 fi
+
+# Nor is one that went to the file that the map was to replace.
+code=0
+"$PROGRAM" --thin-below 8 --map both.txt left.pws > both.txt 2> err || code=$?
+[ "$code" = 2 ]
+grep -q "where the report goes" err
