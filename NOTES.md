@@ -30,6 +30,6 @@
 - A patch's or an area's scans are those whose readings the map kept there.
 - Lost contact and metal that wasn't scanned are listed as separate areas, even where they touch.
 - `--thin-below` has at most two decimals. More are refused, and not rounded.
-- `--map` replaces any file but a scan. It can't be a pipe.
+- `--map` replaces any file but a scan or the one that the report goes to. It can't be a pipe.
 - In the map, a scan's name gets a `'` in front if a spreadsheet would run it as a formula.
 - The map is CSV, and any field may be in quotes. All are on a line with a negative position along.

@@ -117,5 +117,6 @@ panic, and nothing is proved about time or memory.
 - The options, the messages and the exit codes.
 - That a kill, a power loss or a failing disk leaves the old map or the new one.
 
-**Checked on every run:** that `--map` doesn't name a scan. It's proved that the map is the only
-file that a run saves, and that this check has passed first. Recognizing a scan is only tested.
+**Checked on every run:** that `--map` names neither a scan nor the file that the report goes to.
+It's proved that the map is the only file that a run saves, and that both checks have passed first.
+Recognizing those files is only tested.

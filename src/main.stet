@@ -72,16 +72,27 @@ fn holds_a_scan(path: Path) -> Bool {
     and start == scan_file.magic.bytes
 }
 
+// Saving replaces a file, so whatever was printed to it afterward would be lost. A device such as
+// /dev/null isn't replaced.
+fn receives_the_report(path: Path) -> Bool {
+  io.stat(path)?.kind == :file and io.is_same_file(path, "/dev/stdout")
+}
+
 // This looks at what the file holds, and not at the inputs' names, since `--map *.pws` would
 // overwrite a scan that isn't among them.
 fn save_map(path: Path, map: Mosaic, names: [Text]) {
   claim before io.save_with(saved) { saved == path and holds_a_scan(saved) returned false }
+  claim before io.save_with(saved) { receives_the_report(saved) returned false }
   claim never uses files except [files.read, io.save_with]
   claim before map_file.write(written, given, _) { written == map and given == names }
 
   {
     if holds_a_scan(path) {
       fail Failure.unusable_file("--map names a scan, which would be overwritten")
+    }
+
+    if receives_the_report(path) {
+      fail Failure.unusable_file("--map names the file where the report goes")
     }
 
     io.save_with(path, add => map_file.write(map, names, add))
