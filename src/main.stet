@@ -86,6 +86,11 @@ fn save_map(path: Path, map: Mosaic, names: [Text]) {
   claim never uses files except [files.read, io.save_with]
   claim before map_file.write(written, given, _) { written == map and given == names }
 
+  // A save that failed is never passed off as done.
+  claim if succeeds {
+    any io.save_with(saved) returned _ { saved == path }
+  }
+
   {
     if holds_a_scan(path) {
       fail Failure.unusable_file("--map names a scan, which would be overwritten")

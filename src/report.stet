@@ -7,6 +7,22 @@ import ./scan { millimeters }
 
 // `names` has a name for each scan.
 pub fn text(map: Mosaic, limit: Limit, names: [Text]) -> Text {
+  // What's worded is all that was found on this map, at the limit that was asked for.
+  claim before patch_section(patches, shown_limit, _, given) {
+    shown_limit == limit
+      and given == names
+      and any findings.patches(searched, used) returned found {
+        searched == map and used == limit and found == patches
+      }
+  }
+
+  claim before rescan_section(rescans, _, given) {
+    given == names
+      and any findings.rescans(searched) returned found { searched == map and found == rescans }
+  }
+
+  claim patch_section returned _ and rescan_section returned _
+
   (along, circumference) = (map.grid.along.whole(), map.grid.around.whole().to)
   var report =
     "Joined {names.size.with_noun("scan", "scans")} of a pipe {circumference} mm around, "
