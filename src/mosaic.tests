@@ -62,3 +62,11 @@ test "every square millimeter matches the model" (survey: Survey) {
 
   expect squares == wall.squares().size
 }
+
+test "a fine scan around one weld doesn't cut up the rest of a long pipe" {
+  weld = drawn(["9".repeat(1000)], spacing: 1, circumference: 1000)
+  strip = drawn(List.filled(500, "99"), along: 1, around: 490, circumference: 1000)
+
+  // Each of the strip's rings has two readings, and unscanned metal on either side.
+  expect Mosaic([weld, strip]).cells.sum(row => row.size) == 1000 + 500 * 4
+}
