@@ -1,4 +1,4 @@
-import ./helpers { Survey, drawn }
+import ./helpers { Survey, drawn, pitted }
 import ./model { Square, Taken, Wall }
 
 // The cells as `drawn` takes them, with a dot where no scan reached.
@@ -69,4 +69,19 @@ test "a fine scan around one weld doesn't cut up the rest of a long pipe" {
 
   // Each of the strip's rings has two readings, and unscanned metal on either side.
   expect Mosaic([weld, strip]).cells.sum(row => row.size) == 1000 + 500 * 4
+}
+
+// Time and memory go by the number of cells, and a reading has only two edges to cut a ring with.
+test "a ring's cells are limited by the readings in that ring" (seed: u64) {
+  scans = pitted(seed)
+  (mosaic, wall) = (Mosaic(scans), Wall(scans))
+  for row, cells in mosaic.cells {
+    var readings = Set<Taken>()
+    for around in 0..wall.circumference {
+      square = Square { along: mosaic.grid.along.edges[row], around }
+      if wall.taken.get(square) is some(taken) { readings.extend(taken) }
+    }
+
+    expect cells.size <= 1 + 2 * readings.size
+  }
 }
