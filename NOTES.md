@@ -6,7 +6,7 @@
 - **What if one scan lost contact where another has a valid reading?** The valid reading is kept, and
   the place needs no further scan. Otherwise a rescan could never clear an area.
 - **How large is a cell?** The spec doesn't say, and a fixed size would mix a lost reading with its
-  healthy neighbors. So the grid has a line wherever a reading's edge falls, and cells vary in size.
+  healthy neighbors. So cells end wherever a reading's edge falls, and they vary in size.
 - **Do cells that meet only at a corner touch?** Yes, so a diagonal groove is one patch.
 - **Which metal should have been scanned?** All the way around the pipe, from the first scanned
   position along it to the last. Any gap in that stretch needs another scan.

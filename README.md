@@ -46,9 +46,11 @@ Each line is a rectangle of wall, and together they cover the scanned stretch on
 `valid`, `no_coupling`, `no_echo`, `probe_lifted` or `not_scanned`, and only `valid` has a thickness.
 `scan`, `line` and `sample` say which reading it is, counting from 1.
 
-The grid has a line wherever a reading's edge falls, so nothing is averaged or resampled. Scans that
-don't line up make more cells, and at worst one for each square millimeter. A 12 m length of 12-inch
-pipe then takes 1 to 4 seconds and 200 to 600 MB of memory, depending on how much of it is thin.
+The pipe is cut into rings wherever a reading begins or ends along it, and each ring into cells at
+the edges of the readings in that ring. So nothing is averaged or resampled, and unscanned metal
+costs almost nothing. Scans that overlap without lining up make more cells, and at worst one for each
+square millimeter. A 12 m length of 12-inch pipe takes about 1 second and 80 MB of memory at 4 mm
+spacing, and up to 6 seconds and 700 MB at 1 mm if all of it is thin. Memory has no cap.
 
 ## Scan files
 Positions are whole millimeters. *Along* runs downstream from the crew's datum. *Around* runs

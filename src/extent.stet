@@ -1,26 +1,22 @@
 // Measures a group of cells on the pipe.
-part proofs/extent
-
-import ./grid { Axis, Grid }
-import ./groups { Place, is_one_piece }
-import ./scan { Span }
+import ./grid { Axis, Grid, Place }
+import ./groups { is_one_piece }
+import ./scan { Length, Span }
 
 // The group runs clockwise for `width` from `around_from`, which may take it over the top. `area`
 // counts only its own cells, in square millimeters.
 pub data Extent { along: Span, around_from: Int, width: Int, area: Int }
 
 pub fn measure(grid: Grid, group: [Place]) -> Extent {
-  proved require grid.around.edges[0] == 0, is_piece_of(grid, group)
+  proved require is_piece_of(grid, group)
   claim result.describes(grid, group)
 
-  (around_from, width) = arc_around(grid.around, group)
+  arc = arc_around(grid, group)
   Extent {
     along: span_along(grid.along, group),
-    around_from,
-    width,
-    area: group.sum(
-      place => grid.along.span(place.row).size() * grid.around.span(place.column).size()
-    ),
+    around_from: arc.from,
+    width: arc.size(),
+    area: group.sum(place => grid.along.span(place.row).size() * grid.arc(place).size()),
   }
 }
 
@@ -33,51 +29,65 @@ fn span_along(axis: Axis, group: [Place]) -> Span {
   Span { from: axis.edges[first.row], to: axis.edges[last.row + 1] }
 }
 
-// Returns the arc's start and its width. A group that's in one piece has columns that form one arc.
-fn arc_around(axis: Axis, group: [Place]) -> (Int, Int) {
-  proved require axis.edges[0] == 0, is_one_piece(group, axis.cell_count())
-  proved require every place in group { 0 <= place.column < axis.cell_count() }
-  claim is_arc_of(result.0, result.1, axis, group)
+// The arc ends past the circumference if it goes over the top. Each cell of the group touches an
+// earlier one, so the cells so far always make one arc.
+fn arc_around(grid: Grid, group: [Place]) -> Span {
+  proved require is_piece_of(grid, group)
+  claim is_arc_of(result.from, result.to - result.from, grid, group)
 
-  (count, circumference) = (axis.cell_count(), axis.whole().to)
-  var columns = Set<Int>()
-  for at, place in group {
-    invariant every column: Int { columns.has(column) == has_column(group[..at], column) }
+  var arc = grid.arc(group[0])
+  for at in 1..group.size {
+    invariant is_arc_of(arc.from, arc.to - arc.from, grid, group[..at])
 
-    columns.add(place.column)
+    proof next_cell_meets(grid, group, at, arc)
+    arc = joined(arc, grid.arc(group[at]), grid.circumference)
   }
 
-  (some(first), some(last)) = (
-    columns.keys().first_where(column => not columns.has(previous(column, count))),
-    columns.keys().first_where(column => not columns.has(next(column, count))),
-  ) else {
-    // A group that rings the pipe has no first or last column, so it's measured from the top.
-    proof endless_is_a_ring(columns, count, group[0].column)
-    return (0, circumference)
-  }
-
-  prove every column in 0..count {
-    has_column(group, column) == is_between(column, first, last)
-  } by {
-    columns_form_an_arc(group, count, first, last, column)
-  }
-
-  (from, to) = (axis.edges[first], axis.edges[last + 1])
-  (from, if first <= last { to - from } else { to + circumference - from })
+  arc
 }
 
-fn previous(column: Int, count: Int) -> Int {
-  if column == 0 { count - 1 } else { column - 1 }
+// Widens an arc to take in a cell that touches it.
+fn joined(arc: Span, cell: Span, turn: Length) -> Span {
+  proved require 0 <= arc.from < turn, arc.from < arc.to <= arc.from + turn
+  proved require 0 <= cell.from < cell.to <= turn, meets(arc, cell, turn)
+  claim 0 <= result.from < turn and result.from < result.to <= result.from + turn
+  claim every around in 0..turn {
+    is_in_arc(around, result.from, result.to - result.from, turn)
+      == (is_in_arc(around, arc.from, arc.to - arc.from, turn) or cell.has(around))
+  }
+
+  shift = if cell.to < arc.from { turn } else if cell.from > arc.to { -turn } else { 0 }
+  (from, to) = (min(arc.from, cell.from + shift), max(arc.to, cell.to + shift))
+  if to - from >= turn {
+    Span { from: 0, to: turn }  // A ring has no first cell, so it's measured from the top.
+  } else if from < 0 {
+    Span { from: from + turn, to: to + turn }
+  } else {
+    Span { from, to }
+  }
 }
 
-fn next(column: Int, count: Int) -> Int {
-  if column == count - 1 { 0 } else { column + 1 }
+// They overlap or share an end, on this turn around the pipe or on one next to it.
+spec fn meets(arc: Span, cell: Span, turn: Int) -> Bool {
+  (cell.from <= arc.to and arc.from <= cell.to)
+    or cell.from + turn <= arc.to
+    or arc.from <= cell.to - turn
+}
+
+proof fn next_cell_meets(grid: Grid, group: [Place], at: Size, arc: Span) {
+  require is_piece_of(grid, group), 0 < at < group.size
+  require is_arc_of(arc.from, arc.to - arc.from, grid, group[..at])
+  claim meets(arc, grid.arc(group[at]), grid.circumference)
+
+  earlier = group[..at].first_where(other => grid.touches(other, group[at])) else return
+  (touched, cell) = (grid.arc(earlier), grid.arc(group[at]))
+  prove is_in_cell(touched.from, grid, earlier)
+  prove is_in_cell(touched.to - 1, grid, earlier)
+  prove is_in_cell(max(touched.from, min(cell.from, touched.to - 1)), grid, earlier)
 }
 
 pub spec fn is_piece_of(grid: Grid, group: [Place]) -> Bool {
-  is_one_piece(group, grid.around.cell_count()) and every place in group {
-    0 <= place.row < grid.along.cell_count() and 0 <= place.column < grid.around.cell_count()
-  }
+  is_one_piece(grid, group) and every place in group { grid.has(place) }
 }
 
 // The box holds all of the group's cells and is no larger than it has to be, and the area is
@@ -86,9 +96,8 @@ pub spec fn Extent.describes(self, grid: Grid, group: [Place]) -> Bool {
   opaque
   is_piece_of(grid, group)
     and is_span_of(@along, grid.along, group)
-    and is_arc_of(@around_from, @width, grid.around, group)
-    and @area
-      == group.sum(place => size_of(grid.along, place.row) * size_of(grid.around, place.column))
+    and is_arc_of(@around_from, @width, grid, group)
+    and @area == group.sum(place => area_of(grid, place))
 }
 
 spec fn is_span_of(span: Span, axis: Axis, group: [Place]) -> Bool {
@@ -99,24 +108,29 @@ spec fn is_span_of(span: Span, axis: Axis, group: [Place]) -> Bool {
     and any place in group { span.to == axis.edges[place.row + 1] }
 }
 
-// The arc goes at most once around. It covers each column that the group is in, and no part of any
+// The arc goes at most once around. It has each position that a cell of the group is at, and no
 // other.
-spec fn is_arc_of(from: Int, width: Int, axis: Axis, group: [Place]) -> Bool {
-  circumference = axis.edges[axis.edges.size - 1]
-  0 <= from < circumference
-    and 0 < width <= circumference
-    and every column in 0..axis.edges.size - 1 {
-      every around in axis.edges[column]..axis.edges[column + 1] {
-        (from <= around < from + width or around < from + width - circumference)
-          == has_column(group, column)
-      }
+spec fn is_arc_of(from: Int, width: Int, grid: Grid, group: [Place]) -> Bool {
+  0 <= from < grid.circumference
+    and 0 < width <= grid.circumference
+    and every around in 0..grid.circumference {
+      is_in_arc(around, from, width, grid.circumference)
+        == any place in group { is_in_cell(around, grid, place) }
     }
 }
 
-spec fn size_of(axis: Axis, cell: Int) -> Int {
-  if 0 <= cell < axis.edges.size - 1 { axis.edges[cell + 1] - axis.edges[cell] } else { 0 }
+spec fn is_in_arc(around: Int, from: Int, width: Int, turn: Int) -> Bool {
+  from <= around < from + width or around < from + width - turn
 }
 
-spec fn has_column(group: [Place], column: Int) -> Bool {
-  any place in group { place.column == column }
+spec fn is_in_cell(around: Int, grid: Grid, place: Place) -> Bool {
+  grid.has(place)
+    and grid.rings[place.row].edges[place.column] <= around
+    and around < grid.rings[place.row].edges[place.column + 1]
+}
+
+spec fn area_of(grid: Grid, place: Place) -> Int {
+  if not grid.has(place) { return 0 }
+  (along, around) = (grid.along.edges, grid.rings[place.row].edges)
+  (along[place.row + 1] - along[place.row]) * (around[place.column + 1] - around[place.column])
 }

@@ -1,6 +1,7 @@
 // Finds and measures a map's thin patches, and the areas that need another scan.
 import ./extent { Extent }
-import ./groups { Mask, Place, is_one_piece, is_whole, touches }
+import ./grid { Place }
+import ./groups { Mask, is_one_piece, is_whole }
 import ./mosaic { Mosaic }
 import ./scan { Millimeters, Reading, Thickness, millimeters }
 
@@ -8,10 +9,7 @@ import ./scan { Millimeters, Reading, Thickness, millimeters }
 pub type Limit = Millimeters where it > 0, "has to be above 0"
 
 fn cells_where(map: Mosaic, is_wanted: fn(Reading?) -> Bool) -> Mask {
-  Mask {
-    columns: map.grid.around.cell_count(),
-    rows: map.cells.map(row => row.map(cell => is_wanted(cell?.reading))),
-  }
+  Mask { rows: map.cells.map(row => row.map(cell => is_wanted(cell?.reading))) }
 }
 
 // A valid reading, and the lower corner of its cell.
@@ -33,13 +31,11 @@ pub fn patches(map: Mosaic, limit: Limit) -> List<Patch> {
   }
 
   // Separate patches aren't lumped together, and one isn't split, even at the top of the pipe.
-  claim every patch in result { is_one_piece(patch.cells, map.grid.around.cell_count()) }
+  claim every patch in result { is_one_piece(map.grid, patch.cells) }
   claim every patch in result {
     every member in patch.cells {
       every other: Place {
-        if is_thin(map, other, limit) and touches(member, other, map.grid.around.cell_count()) {
-          patch.cells.has(other)
-        }
+        if is_thin(map, other, limit) and map.grid.touches(member, other) { patch.cells.has(other) }
       }
     }
   }
@@ -59,7 +55,7 @@ pub fn patches(map: Mosaic, limit: Limit) -> List<Patch> {
     map,
     reading => reading is some(:valid(thickness)) and millimeters(thickness) < limit,
   )
-  thin = groups.find(mask)
+  thin = groups.find(map.grid, mask)
   measured = thin.map(cells => measure_patch(map, cells))
   prove every place: Place {
     measured.count(patch => patch.cells.has(place)) == thin.count(cells => cells.has(place))
@@ -92,17 +88,17 @@ fn spot(map: Mosaic, place: Place) -> Spot {
   Spot {
     thickness,
     along: map.grid.along.edges[place.row],
-    around: map.grid.around.edges[place.column],
+    around: map.grid.rings[place.row].edges[place.column],
   }
 }
 
 fn borders_the_unknown(map: Mosaic, place: Place) -> Bool {
+  proved require map.grid.has(place)
   claim result == not is_surrounded(map, place)
 
-  groups.surroundings(place, map.grid.around.cell_count()).any(other => {
-    row = map.cells.get(other.row) else return true  // It's past an end of the map.
-    row[other.column]?.reading is not some(:valid(_))
-  })
+  if place.row == 0 or place.row == map.cells.size - 1 { return true }  // The map ends here.
+  map.grid.surroundings(place)
+    .any(other => map.cells[other.row][other.column]?.reading is not some(:valid(_)))
 }
 
 // An area that has no valid reading. `scans` are the sources of its lost readings.
@@ -131,19 +127,18 @@ pub fn rescans(map: Mosaic) -> Rescans {
   }
 
   // Separate areas aren't lumped together, and one isn't split, even at the top of the pipe.
-  spec columns = map.grid.around.cell_count()
   claim every gap in result.lost_contact {
-    is_one_piece(gap.cells, columns) and every member in gap.cells {
+    is_one_piece(map.grid, gap.cells) and every member in gap.cells {
       every other: Place {
-        if is_lost(map, other) and touches(member, other, columns) { gap.cells.has(other) }
+        if is_lost(map, other) and map.grid.touches(member, other) { gap.cells.has(other) }
       }
     }
   }
 
   claim every gap in result.not_scanned {
-    is_one_piece(gap.cells, columns) and every member in gap.cells {
+    is_one_piece(map.grid, gap.cells) and every member in gap.cells {
       every other: Place {
-        if is_blank(map, other) and touches(member, other, columns) { gap.cells.has(other) }
+        if is_blank(map, other) and map.grid.touches(member, other) { gap.cells.has(other) }
       }
     }
   }
@@ -160,16 +155,16 @@ pub fn rescans(map: Mosaic) -> Rescans {
 }
 
 fn gaps(map: Mosaic, mask: Mask) -> List<Gap> {
-  proved require mask.rows.size == map.cells.size, mask.columns == map.grid.around.cell_count()
+  proved require mask.is_on(map.grid)
   claim every place: Place {
     result.count(gap => gap.cells.has(place)) == if mask.has(place) { 1 } else { 0 }
   }
 
   claim every gap in result {
-    is_one_piece(gap.cells, mask.columns) and is_whole(gap.cells, mask)
+    is_one_piece(map.grid, gap.cells) and is_whole(map.grid, gap.cells, mask)
   }
 
-  groups.find(mask).map(cells => Gap {
+  groups.find(map.grid, mask).map(cells => Gap {
     cells,
     extent: extent.measure(map.grid, cells),
     scans: source_scans(map, cells),
@@ -221,7 +216,7 @@ pub spec fn is_thinnest_of(thinnest: Spot, map: Mosaic, cells: [Place]) -> Bool 
     and any place in cells {
       thickness_in(map, place) == thinnest.thickness
         and thinnest.along == map.grid.along.edges[place.row]
-        and thinnest.around == map.grid.around.edges[place.column]
+        and thinnest.around == map.grid.rings[place.row].edges[place.column]
     }
 }
 
@@ -230,13 +225,9 @@ pub spec fn is_enclosed(map: Mosaic, cells: [Place]) -> Bool {
   every place in cells { is_surrounded(map, place) }
 }
 
-// Only the columns are limited, so a cell at an end of the map is never surrounded.
 spec fn is_surrounded(map: Mosaic, place: Place) -> Bool {
-  columns = map.grid.around.cell_count()
-  every other: Place {
-    if 0 <= other.column < columns and touches(place, other, columns) {
-      thickness_in(map, other) is not none
-    }
+  0 < place.row < map.cells.size - 1 and every other: Place {
+    if map.grid.touches(place, other) { thickness_in(map, other) is not none }
   }
 }
 

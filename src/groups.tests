@@ -1,8 +1,12 @@
+import ./helpers { drawn }
+
 // Labels the groups of #s with a, b, c and so on.
 fn labeled(rows: [Str]) -> List<Text> {
-  mask = Mask { columns: rows[0].size, rows: rows.map(row => row.bytes.map(mark => mark == '#')) }
+  line = "9".repeat(rows[0].size)
+  wall = drawn(rows.map(_ => line[..]), circumference: 10 * rows[0].size)
+  mask = Mask { rows: rows.map(row => row.bytes.map(mark => mark == '#')) }
   var labels = rows.map(row => copy row.bytes)
-  for at, group in find(mask) {
+  for at, group in find(Grid([wall], wall.circumference), mask) {
     for place in group { labels[place.row][place.column] = 'a' + u8(at) }
   }
 

@@ -17,7 +17,7 @@ pub fn write<E>(map: Mosaic, names: [Text], add: fn([u8]) fails E) {
     row < map.cells.size
       and along.from == map.grid.along.edges[row]
       and along.to == map.grid.along.edges[row + 1]
-      and around == map.grid.around
+      and around == map.grid.rings[row]
       and cells == map.cells[row]
       and given == names
   }
@@ -27,7 +27,7 @@ pub fn write<E>(map: Mosaic, names: [Text], add: fn([u8]) fails E) {
   var out = csv.Writer.for_people(',', line_ending: :lf)
   out.write_row(header)
   for row, cells in map.cells {
-    write_ring(edit out, map.grid.along.span(row), map.grid.around, cells, names)
+    write_ring(edit out, map.grid.along.span(row), map.grid.rings[row], cells, names)
     add(out.take_text())
   }
 }

@@ -1,6 +1,6 @@
 // Places scans on the grid, and keeps one reading for each cell.
-import ./grid { Grid }
-import ./scan { Footprint, Reading, Scan, Span }
+import ./grid { Axis, Grid }
+import ./scan { Arc, Reading, Scan, Span }
 
 // `scan` is a position in the list of scans. All three count from 0.
 pub data Source { scan: u32, line: u16, sample: u16 }
@@ -8,9 +8,8 @@ pub data Entry { reading: Reading, source: Source }
 
 // A cell is none if no scan reached it.
 pub type Mosaic { pub readonly grid: Grid, pub readonly cells: List<List<Entry?>> }
-  claim @grid.around.edges[0] == 0
-  claim @cells.size == @grid.along.edges.size - 1
-  claim every row in @cells { row.size == @grid.around.edges.size - 1 }
+  claim @cells.size == @grid.rings.size
+  claim every row in 0..@cells.size { @cells[row].size == @grid.rings[row].edges.size - 1 }
 
 // On a tie, the reading that came first stays.
 table replaces(new: Reading, kept: Reading) -> Bool {
@@ -26,7 +25,6 @@ fn merged(cell: Entry?, entry: Entry) -> Entry? {
 // The claims are about each cell's corner. grid.no_cell_is_split extends them to the whole cell.
 pub fn Mosaic.new(scans: [Scan]) -> Mosaic {
   require scans.size > 0, scans.all(other => other.circumference == scans[0].circumference)
-  claim result.grid.is_one_turn(scans[0].circumference)
   claim every source in scans { result.grid.fits(source) }
 
   // Each cell holds a reading that was taken there, and no valid one taken there is thinner.
@@ -34,8 +32,8 @@ pub fn Mosaic.new(scans: [Scan]) -> Mosaic {
   claim every at in 0..scans.size { result.accounts_for_lines(scans[at], scans[at].lines.count) }
 
   grid = Grid(scans, scans[0].circumference)
-  empty_row: List<Entry?> = List.filled(grid.around.cell_count(), none)
-  var mosaic = Mosaic { grid, cells: List.filled(grid.along.cell_count(), empty_row) }
+  cells: List<List<Entry?>> = grid.rings.map(ring => List.filled(ring.cell_count(), none))
+  var mosaic = Mosaic { grid, cells }
   for at in 0..scans.size {
     invariant every done in 0..at {
       mosaic.accounts_for_lines(scans[done], scans[done].lines.count)
@@ -49,7 +47,7 @@ pub fn Mosaic.new(scans: [Scan]) -> Mosaic {
 
 fn Mosaic.add_scan(edit self, scans: [Scan], at: Size) {
   require at < scans.size
-  proved require @grid.is_one_turn(scans[at].circumference)
+  proved require @grid.circumference == scans[at].circumference
   proved require @has_true_sources(scans)
   claim @has_true_sources(scans) and @refines(old self)
   claim @accounts_for_lines(scans[at], scans[at].lines.count)
@@ -69,7 +67,7 @@ fn Mosaic.add_reading(edit self, scans: [Scan], source: Source) {
   require source.scan < scans.size
   require source.line < scans[source.scan].lines.count,
     source.sample < scans[source.scan].samples.count
-  proved require @grid.is_one_turn(scans[source.scan].circumference)
+  proved require @grid.circumference == scans[source.scan].circumference
   proved require @has_true_sources(scans)
   claim @has_true_sources(scans) and @refines(old self)
   claim @accounts_for(scans[source.scan], source.line, source.sample)
@@ -78,33 +76,46 @@ fn Mosaic.add_reading(edit self, scans: [Scan], source: Source) {
   entry = Entry { reading: from.reading(source.line, source.sample), source }
   footprint = from.footprint(source.line, source.sample)
   rows = @grid.along.cells_in(footprint.along)
-  merge_into(edit @cells, rows, @grid.around.cells_in(footprint.around.before_top), entry)
-  merge_into(edit @cells, rows, @grid.around.cells_in(footprint.around.past_top), entry)
+  merge_into(edit @cells, @grid.rings, rows, footprint.around, entry)
 }
 
-fn merge_into(edit cells: List<List<Entry?>>, rows: Span, columns: Span, entry: Entry) {
+fn merge_into(edit cells: List<List<Entry?>>, rings: [Axis], rows: Span, arc: Arc, entry: Entry) {
+  proved require cells.size == rings.size
+  proved require every row in 0..cells.size { cells[row].size == rings[row].edges.size - 1 }
   claim cells.size == old cells.size
   claim every row in 0..cells.size {
     if rows.has(row) {
-      is_merged(cells[row], (old cells)[row], columns, entry)
+      is_merged(cells[row], (old cells)[row], rings[row], arc, entry)
     } else {
       cells[row] == (old cells)[row]
     }
   }
 
-  for row in rows.from..rows.to { merge_into_row(edit cells[row], columns, entry) }
+  for row in rows.from..rows.to { merge_into_ring(edit cells[row], rings[row], arc, entry) }
 }
 
-fn merge_into_row(edit cells: List<Entry?>, columns: Span, entry: Entry) {
-  claim is_merged(cells, old cells, columns, entry)
+fn merge_into_ring(edit cells: List<Entry?>, ring: Axis, arc: Arc, entry: Entry) {
+  proved require cells.size == ring.edges.size - 1
+  claim is_merged(cells, old cells, ring, arc, entry)
+
+  merge_into_columns(edit cells, ring.cells_in(arc.before_top), entry)
+  merge_into_columns(edit cells, ring.cells_in(arc.past_top), entry)
+}
+
+fn merge_into_columns(edit cells: List<Entry?>, columns: Span, entry: Entry) {
+  claim cells.size == old cells.size
+  claim every column in 0..cells.size {
+    cells[column]
+      == if columns.has(column) { merged((old cells)[column], entry) } else { (old cells)[column] }
+  }
 
   for column in columns.from..columns.to { cells[column] = merged(cells[column], entry) }
 }
 
-spec fn is_merged(row: [Entry?], earlier: [Entry?], columns: Span, entry: Entry) -> Bool {
-  row.size == earlier.size and every column in 0..row.size {
+spec fn is_merged(row: [Entry?], earlier: [Entry?], ring: Axis, arc: Arc, entry: Entry) -> Bool {
+  row.size == earlier.size and row.size < ring.edges.size and every column in 0..row.size {
     row[column]
-      == if columns.has(column) { merged(earlier[column], entry) } else { earlier[column] }
+      == if arc.has(ring.edges[column]) { merged(earlier[column], entry) } else { earlier[column] }
   }
 }
 
@@ -128,7 +139,7 @@ pub spec fn Mosaic.has_true_sources(self, scans: [Scan]) -> Bool {
   every row in 0..@cells.size {
     every column in 0..@cells[row].size {
       if @cells[row][column] is some(entry) {
-        is_from(entry, scans, @grid.along.edges[row], @grid.around.edges[column])
+        is_from(entry, scans, @grid.along.edges[row], @grid.rings[row].edges[column])
       }
     }
   }
@@ -140,7 +151,7 @@ pub spec fn Mosaic.accounts_for(self, from: Scan, line: Int, sample: Int) -> Boo
     every column in 0..@cells[row].size {
       if 0 <= line < from.lines.count
           and 0 <= sample < from.samples.count
-          and from.covers(line, sample, @grid.along.edges[row], @grid.around.edges[column]) {
+          and from.covers(line, sample, @grid.along.edges[row], @grid.rings[row].edges[column]) {
         is_as_thin(@cells[row][column], from.reading(line, sample))
       }
     }

@@ -25,7 +25,7 @@ test "lost contact neither hides a reading nor counts as one" {
 }
 
 test "a finer scan clears only the lost contact that it covers" {
-  expect drawing([drawn(["x"]), drawn(["9"], spacing: 5)]) == ["9x.", "xx."]
+  expect drawing([drawn(["x"]), drawn(["9"], spacing: 5)]) == ["9x.", "x."]
 }
 
 test "a scan that goes more than once around overlaps itself" {
@@ -50,7 +50,7 @@ test "every square millimeter matches the model" (survey: Survey) {
         sample: entry.source.sample,
       })
 
-      (rings, arc) = (mosaic.grid.along.span(row), mosaic.grid.around.span(column))
+      (rings, arc) = (mosaic.grid.along.span(row), mosaic.grid.rings[row].span(column))
       for along in rings.from..rings.to {
         for around in arc.from..arc.to {
           expect kept == wall.kept(Square { along, around })

@@ -23,7 +23,7 @@ pub fn text(map: Mosaic, limit: Limit, names: [Text]) -> Text {
 
   claim patch_section returned _ and rescan_section returned _
 
-  (along, circumference) = (map.grid.along.whole(), map.grid.around.whole().to)
+  (along, circumference) = (map.grid.along.whole(), map.grid.circumference)
   var report =
     "Joined {names.size.with_noun("scan", "scans")} of a pipe {circumference} mm around, "
   report += "from {along.from} to {along.to} mm along.\n"

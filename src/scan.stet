@@ -86,6 +86,12 @@ pub fn Scan.span_along(self, step: Step) -> Span {
   Span { from, to: from + @along().spacing }
 }
 
+// The length of pipe that the whole scan reaches.
+pub fn Scan.stretch(self) -> Span {
+  (first, last) = (@span_along(0), @span_along(@along().count - 1))
+  Span { from: min(first.from, last.from), to: max(first.to, last.to) }
+}
+
 pub fn Scan.arc_around(self, step: Step) -> Arc {
   claim every around in 0..@circumference {
     result.has(around) == @passes(@around(), step, 0, around)
