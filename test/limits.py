@@ -105,6 +105,29 @@ def the_widest_gap():
     check(["a", "b"], "5", lines, [gap])
 
 
+def a_ring_between_long_strips():
+    """The finest ring and the most lines meet. With shared columns, that's 8 billion cells."""
+    write_scan("up", MOST, (0, 7), (CLOCKWISE, 1, 1), (UPSTREAM, 1, MOST), [400] * MOST)
+    write_scan("ring", MOST, (0, 0), (CLOCKWISE, 1, MOST), (DOWNSTREAM, 1, 1), [400] * MOST)
+    write_scan("down", MOST, (1, 7), (CLOCKWISE, 1, 1), (DOWNSTREAM, 1, MOST), [400] * MOST)
+    lines = []
+    for at in range(-MOST, MOST + 1):
+        if at == 0:
+            lines += [map_line((0, 1), (s, s + 1), 400, "ring", 0, s) for s in range(MOST)]
+        else:
+            lines += [
+                f"{at},{at + 1},0,7,not_scanned,,,,",
+                map_line((at, at + 1), (7, 8), 400, "up" if at < 0 else "down", abs(at) - 1, 0),
+                f"{at},{at + 1},8,{MOST},not_scanned,,,,",
+            ]
+    findings = [
+        "P1|4.00|-65535, 7|-65535 to 65536|all the way|131071|65535|196605|open|up, ring, down",
+        "R1|not scanned|-65535 to 0|8 over top to 7|65535|65534|4294770690",
+        "R2|not scanned|1 to 65536|8 over top to 7|65535|65534|4294770690",
+    ]
+    check(["up", "ring", "down"], "5", lines, findings)
+
+
 def more_scans_than_8_bits_count():
     names = [f"s{at}" for at in range(300)]
     words = [900] * 297 + [400, 300, 900]
@@ -118,4 +141,5 @@ the_most_lines()
 the_most_samples()
 more_readings_than_16_bits_count()
 the_widest_gap()
+a_ring_between_long_strips()
 more_scans_than_8_bits_count()

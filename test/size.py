@@ -1,5 +1,5 @@
 #!/usr/bin/env python3
-"""Runs the built program on a 12 m pipe, whose scans are so out of line that most cells are 1 mm."""
+"""Runs the built program on a 12 m pipe, whose scans are so out of line that its rings are 1 mm."""
 import os
 import re
 import subprocess
@@ -15,7 +15,7 @@ def grooved(_along, around):
 
 
 # 48 scans of 4 by 4 mm readings. Each strip starts 1 mm further along than the last, and each
-# meter 1 mm further around, so the grid has about 12 million cells.
+# meter 1 mm further around, so the grid has 12,043 rings.
 names = []
 for meter in range(12):
     for strip in range(4):
