@@ -29,14 +29,14 @@ fn span_along(axis: Axis, group: [Place]) -> Span {
   Span { from: axis.edges[first.row], to: axis.edges[last.row + 1] }
 }
 
-// The arc ends past the circumference if it goes over the top. Each cell of the group touches an
-// earlier one, so the cells so far always make one arc.
+// The arc ends past the circumference if it goes over the top.
 fn arc_around(grid: Grid, group: [Place]) -> Span {
   proved require is_piece_of(grid, group)
   claim is_arc_of(result.from, result.to - result.from, grid, group)
 
   var arc = grid.arc(group[0])
   for at in 1..group.size {
+    // Each cell touches an earlier one, so the cells so far always make one arc.
     invariant is_arc_of(arc.from, arc.to - arc.from, grid, group[..at])
 
     proof next_cell_meets(grid, group, at, arc)
@@ -81,6 +81,8 @@ proof fn next_cell_meets(grid: Grid, group: [Place], at: Size, arc: Span) {
 
   earlier = group[..at].first_where(other => grid.touches(other, group[at])) else return
   (touched, cell) = (grid.arc(earlier), grid.arc(group[at]))
+
+  // The arc has both ends of the earlier cell, and its position that's nearest to the new one.
   prove is_in_cell(touched.from, grid, earlier)
   prove is_in_cell(touched.to - 1, grid, earlier)
   prove is_in_cell(max(touched.from, min(cell.from, touched.to - 1)), grid, earlier)

@@ -94,7 +94,6 @@ fn take_group(grid: Grid, edit mask: Mask, start: Place) -> List<Place> {
   var group: List<Place> = [start], next = 0
   mask.remove(start)
   while next < group.size {
-    invariant 0 <= next <= group.size and group.has(start)
     invariant is_one_piece(grid, group) and is_moved(group, old mask, mask)
     invariant every i in 0..next {
       every other: Place {
