@@ -4,12 +4,21 @@
 - **How thin is thin?** The spec gives no limit, so each run has to state one. A wall that is exactly
   at the limit isn't thin.
 - **What if one scan lost contact where another has a valid reading?** The valid reading is kept, and
-  the place needs no further scan. Otherwise a rescan could never clear an area.
+  the place needs no further scan. Otherwise a rescan could never clear an area. That goes for a
+  coarse reading too: one of 30 by 100 mm clears a lost one of 10 by 10 mm beside a pit, and makes the
+  pit's patch closed. Should only a reading that's at least as fine clear it?
 - **How large is a cell?** The spec doesn't say, and a fixed size would mix a lost reading with its
   healthy neighbors. So cells end wherever a reading's edge falls, and they vary in size.
 - **Do cells that meet only at a corner touch?** Yes, so a diagonal groove is one patch.
 - **Which metal should have been scanned?** All the way around the pipe, from the first scanned
   position along it to the last. Any gap in that stretch needs another scan.
+- **What may `--map` replace?** A scan is known by its first four bytes, so one that's damaged there,
+  or is in a later format, is overwritten like any other file, as after `--map *.pws`. Should it
+  replace only an earlier map?
+- **Will the map be read by a tool that just splits on commas?** A line with a negative position has
+  its fields in quotes, which is valid CSV but would trip such a tool. Should numbers always be bare?
+- **How large can a survey be?** The spec sets no limit, so none is refused, and a large enough one
+  runs out of memory. The map is all held at once. Should there be a cap?
 
 ## Rules that must always hold
 1. Where valid readings overlap, the map shows the thinnest.
@@ -19,7 +28,9 @@
 4. Every thin cell is in exactly one patch. A patch that crosses a scan's edge or the top of the pipe
    is counted once, and patches that don't touch are counted apart.
 5. A damaged scan is refused, and no map is made from the others.
-6. A run never overwrites a scan, and never leaves half a map.
+6. A run never overwrites a scan, and never leaves half a map under the map's name.
+7. A run that exits with 0 has written both the map and the report.
+8. A scan adds cells only to the length of pipe that it reaches.
 
 ## Other rules
 - When valid readings tie, or all are lost, the source is the scan that was named first, and within
@@ -31,5 +42,9 @@
 - Lost contact and metal that wasn't scanned are listed as separate areas, even where they touch.
 - `--thin-below` has at most two decimals. More are refused, and not rounded.
 - `--map` replaces any file but a scan or the one that the report goes to. It can't be a pipe.
+- A run that's stopped while it saves leaves a hidden `.NAME.….saving~` file beside the map. The next
+  save removes it.
+- If an option is given twice, the last one counts. A scan that's named twice is counted twice in the
+  report's first line, and changes nothing else.
 - In the map, a scan's name gets a `'` in front if a spreadsheet would run it as a formula.
 - The map is CSV, and any field may be in quotes. All are on a line with a negative position along.

@@ -34,7 +34,7 @@ Patches are listed thinnest first. `At` is where the thinnest reading is, along 
 
 The exit code is 0 once the map and the report are written, whatever they show. It's 1 for a damaged
 scan or one with another circumference, 2 for a wrong option or a file that can't be read, and 3 if
-output couldn't be written.
+output couldn't be written. If the report's reader stops early, as `head` does, it may be 141.
 
 ## The map
 ```text
@@ -107,8 +107,8 @@ panic, and nothing is proved about time or memory.
 - The box of a patch or an area holds all of its cells and is no larger than it has to be, even
   across the top. Its `Area` is the sum of those cells, and its scans are their sources.
 - These proofs stop at the values that the report is made from. Wording them is only tested. It's
-  proved that the report is made from the map that was saved, and that a run which succeeds prints
-  all of it.
+  proved that those values are the findings on the saved map, at the limit that was given, and that
+  a run which succeeds has saved the map and printed all of the report.
 
 **Only tested:**
 - The text of the map and of the report. On drawn scans, each line is compared with a slow model
@@ -116,6 +116,7 @@ panic, and nothing is proved about time or memory.
   spacings and origins. test/limits.py runs the built program on the largest counts.
 - Which reading is named on a tie, the order of areas and of a row's scans, and that the map goes no
   further along than the scans do. The same model checks these.
+- That a ring's cells are limited by the readings in that ring, whatever was scanned elsewhere.
 - The options, the messages and the exit codes.
 - That a kill, a power loss or a failing disk leaves the old map or the new one.
 
