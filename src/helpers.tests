@@ -33,6 +33,11 @@ pub fn drawn(
   }
 }
 
+// A line of the report, with a | for the padding between columns.
+pub fn columns(line: Str) -> Text {
+  line.split_text("  ").map(cell => cell.trim()).filter(cell => cell != "").join("|")
+}
+
 // A small scan for generated tests. The few values make overlaps, ties and wrapping common.
 pub data Sketch {
   along: Offset,

@@ -3,7 +3,8 @@ import server/scenarios {
   CommandResult, check_all_or_nothing, check_concurrent, read_file, read_file_bytes, run_command,
   write_file,
 }
-import ./helpers { drawn, encode }
+import ./helpers { columns, drawn, encode, travel }
+import ./scan { Length, Reading, Scan }
 
 // Runs a test's commands on a machine with two scans, which overlap just past the top of the pipe.
 fn with_tool(scene: fn()) {
@@ -140,5 +141,90 @@ test "the limit has to be given, as a positive number with at most two decimals"
     outcome = run_command("{limit} --map map.csv left.pws")
     expect outcome.exit_code == 2 and outcome.stderr.contains("--thin-below")
     expect read_file("map.csv") is none
+  })
+}
+
+// A sound wall, read at 30 by 30 mm. `middle` is the reading over the pit's middle.
+fn screening(middle: Reading = :valid(1270)) -> Scan {
+  var readings = List.filled(6, Reading.valid(1270))
+  readings[3] = middle
+  Scan { ..drawn(["99", "99", "99"], spacing: 30), readings }
+}
+
+// A steep pit, read at 10 by 10 mm. Its side is 5.00, and its middle at 40, 30 gives no echo.
+fn pit() -> Scan {
+  var readings = List.filled(12, Reading.valid(1270))
+  (readings[5], readings[6]) = (:valid(500), :lost(:no_echo))
+  Scan { ..drawn(["9999", "9999", "9999"], along: 30, around: 10), readings }
+}
+
+// One more reading, which begins at the pit's middle.
+fn again(along: Length, around: Length) -> Scan {
+  Scan {
+    ..drawn(["9"], along: 40, around: 30),
+    samples: travel(:clockwise, around, 1),
+    lines: travel(:downstream, along, 1),
+    readings: [:valid(1200)],
+  }
+}
+
+// Joins the named scans, and returns the report's rows with a | between columns.
+fn rows_for(names: Str) -> List<Text> {
+  outcome = run_command("--thin-below 8 --map map.csv {names}")
+  expect outcome.exit_code == 0
+  outcome.stdout.lines()
+    .filter(line => line.size > 1 and line[0] is 'P' | 'R' and line[1].is_digit())
+    .map(line => columns(line))
+}
+
+fn map_has(line: Str) -> Bool { read_file("map.csv") is some(map) and map.lines().has(line) }
+
+fn with_pit(coarse: Scan, scene: fn()) {
+  (first, second) = (encode(coarse), encode(pit()))
+  scenarios.run(main, autostart: false, files: [("coarse.pws", first), ("fine.pws", second)], scene)
+}
+
+const open_pit = "P1|5.00|40, 20|40 to 50|20 to 30|10|10|100|open|fine.pws"
+const lost_middle = "lost contact|40 to 50|30 to 40|10|10|100|fine.pws"
+
+test "a coarse reading doesn't clear finer lost contact" with scenarios {
+  with_pit(screening(), () => {
+    expect rows_for(each("coarse.pws fine.pws", "fine.pws coarse.pws"))
+      == [open_pit, "R1|{lost_middle}"]
+    expect map_has("40,50,30,40,unconfirmed,12.70,coarse.pws,2,2")
+  })
+}
+
+test "a reading clears lost contact if its size is no larger, whatever its shape" with scenarios {
+  with_pit(screening(), () => {
+    names = each("coarse.pws fine.pws again.pws", "again.pws fine.pws coarse.pws")
+    write_file("again.pws", encode(again(10, 10)))
+    expect rows_for(names) == ["P1|5.00|40, 20|40 to 50|20 to 30|10|10|100|closed|fine.pws"]
+    expect map_has("40,50,30,40,valid,12.00,again.pws,1,1")
+
+    write_file("again.pws", encode(again(5, 20)))
+    expect rows_for(names) == [open_pit, "R1|lost contact|45 to 50|30 to 40|5|10|50|fine.pws"]
+
+    write_file("again.pws", encode(again(10, 11)))
+    expect rows_for(names) == [open_pit, "R1|{lost_middle}"]
+    expect map_has("40,50,30,40,unconfirmed,12.00,again.pws,1,1")
+  })
+}
+
+test "an unconfirmed place that's thin stays in its patch, and opens it" with scenarios {
+  with_pit(screening(:valid(700)), () => {
+    expect rows_for("coarse.pws fine.pws") == [
+      "P1|5.00|40, 20|30 to 60|20 to 60|30|40|1000|open|coarse.pws, fine.pws",
+      "R1|{lost_middle}",
+    ]
+    expect map_has("40,50,30,40,unconfirmed,7.00,coarse.pws,2,2")
+  })
+}
+
+test "of several lost readings, the smallest is named" with scenarios {
+  with_pit(screening(:lost(:probe_lifted)), () => {
+    expect rows_for("coarse.pws fine.pws")
+      == [open_pit, "R1|lost contact|30 to 60|50 to 60|30|10|300|coarse.pws", "R2|{lost_middle}"]
+    expect map_has("40,50,30,40,no_echo,,fine.pws,2,3")
   })
 }

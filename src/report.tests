@@ -1,4 +1,4 @@
-import ./helpers { Survey, Zoom, drawn, pitted }
+import ./helpers { Survey, Zoom, columns, drawn, pitted }
 import ./model { Wall }
 import ./scan { Scan }
 
@@ -39,14 +39,10 @@ test "the thinnest patch comes first" {
     """)
 }
 
-// The report with a | for the padding between columns, which the fixed cases check.
+// The report without its padding, which the fixed cases check.
 fn printed(scans: [Scan], limit: Int) -> List<Text> {
   names = List.filled_by(scans.size, at => "scan{at}")
-  text(Mosaic(scans), Limit.units(limit), names)
-    .lines()
-    .map(
-      line => line.split_text("  ").map(cell => cell.trim()).filter(cell => cell != "").join("|")
-    )
+  text(Mosaic(scans), Limit.units(limit), names).lines().map(line => columns(line))
 }
 
 // What `printed` should give, from the model and with none of the report's code.
