@@ -35,7 +35,10 @@ fn expected_fields(wall: Wall, square: Square) -> Text {
   kept = wall.kept(square) else return "not_scanned,,,,"
   source = "scan{kept.scan},{kept.line + 1},{kept.sample + 1}"
   match kept.reading {
-    :valid(thickness) => "valid,{thickness / 100}.{Int(thickness % 100).zero_pad(2)},{source}"
+    :valid(thickness) => {
+      state = if wall.lost(square) is none { "valid" } else { "unconfirmed" }
+      "{state},{thickness / 100}.{Int(thickness % 100).zero_pad(2)},{source}"
+    }
     :lost(loss) => "{loss.name},,{source}"
   }
 }

@@ -7,7 +7,8 @@ import ./scan { Direction, Reading, Scan, Span }
 pub data Square { along: Int, around: Int }
 pub data Taken { reading: Reading, scan: Int, line: Int, sample: Int }
 
-pub data Wall { circumference: Int, taken: Map<Square, List<Taken>> }
+// `sizes` has the size of each scan's readings.
+pub data Wall { circumference: Int, sizes: List<Int>, taken: Map<Square, List<Taken>> }
 
 // The square that's `distance` from `from`, which is the origin on that axis.
 fn moved(from: Square, direction: Direction, distance: Int) -> Square {
@@ -20,7 +21,8 @@ fn moved(from: Square, direction: Direction, distance: Int) -> Square {
 }
 
 pub fn Wall.new(scans: [Scan]) -> Wall {
-  var wall = Wall { circumference: scans[0].circumference, taken: Map() }
+  sizes = scans.map(source => source.lines.spacing * source.samples.spacing)
+  var wall = Wall { circumference: scans[0].circumference, sizes, taken: Map() }
   for at, source in scans {
     origin = Square { along: source.origin_along, around: source.origin_around }
     for index, reading in source.readings {
@@ -54,14 +56,27 @@ pub fn Wall.squares(self) -> List<Square> {
   squares
 }
 
-// The first of the thinnest valid readings, or else the first lost one.
+// The first of the thinnest valid readings, or else the first of the smallest lost ones.
 pub fn Wall.kept(self, square: Square) -> Taken? {
   (try @taken.get(square))
     .sorted_by(taken => match taken.reading {
       :valid(thickness) => (0, Int(thickness))
-      :lost(_) => (1, 0)
+      :lost(_) => (1, @sizes[taken.scan])
     })
     .first()
+}
+
+// The first of the smallest lost readings that no valid one clears.
+pub fn Wall.lost(self, square: Square) -> Taken? {
+  here = try @taken.get(square)
+  here
+    .filter(taken => taken.reading is :lost(_) and not here.any(other => @clears(other, taken)))
+    .sorted_by(taken => @sizes[taken.scan])
+    .first()
+}
+
+fn Wall.clears(self, other: Taken, lost: Taken) -> Bool {
+  other.reading is :valid(_) and @sizes[other.scan] <= @sizes[lost.scan]
 }
 
 pub fn Wall.thickness(self, square: Square) -> Int? {
@@ -122,10 +137,10 @@ pub fn Wall.patches(self, limit: Int) -> List<Patch> {
           along: thinnest.along,
           around: thinnest.around,
         },
-        scans: @sources(group),
+        scans: sources(group, square => @kept(square)),
         may_be_larger: group
           .flat_map(square => @neighbors(square))
-          .any(square => @thickness(square) is none),
+          .any(square => @thickness(square) is none or @lost(square) is not none),
       }
     })
     .sorted_by(patch => patch.thinnest.thickness)
@@ -135,15 +150,19 @@ fn Wall.thickness_at(self, square: Square) -> Int { @thickness(square) else pani
 
 pub fn Wall.rescans(self) -> Rescans {
   Rescans {
-    lost_contact: @gaps(square => @kept(square)?.reading is some(:lost(_))),
+    lost_contact: @gaps(square => @lost(square) is not none),
     not_scanned: @gaps(square => @kept(square) is none),
   }
 }
 
 fn Wall.gaps(self, is_chosen: fn(Square) -> Bool) -> List<Gap> {
-  @groups(is_chosen).map(group => Gap { cells: [], extent: @extent(group), scans: @sources(group) })
+  @groups(is_chosen).map(group => Gap {
+    cells: [],
+    extent: @extent(group),
+    scans: sources(group, square => @lost(square)),
+  })
 }
 
-fn Wall.sources(self, group: [Square]) -> List<u32> {
-  Set.of(group.filter_map(square => @kept(square)?.scan)).keys().sorted().map(at => u32(at))
+fn sources(group: [Square], reading_at: fn(Square) -> Taken?) -> List<u32> {
+  Set.of(group.filter_map(square => reading_at(square)?.scan)).keys().sorted().map(at => u32(at))
 }
