@@ -3,10 +3,6 @@
 ## Open questions about the spec
 - **How thin is thin?** The spec gives no limit, so each run has to state one. A wall that is exactly
   at the limit isn't thin.
-- **What if one scan lost contact where another has a valid reading?** The valid reading is kept, and
-  the place needs no further scan. Otherwise a rescan could never clear an area. That goes for a
-  coarse reading too: one of 30 by 100 mm clears a lost one of 10 by 10 mm beside a pit, and makes the
-  pit's patch closed. Should only a reading that's at least as fine clear it?
 - **How large is a cell?** The spec doesn't say, and a fixed size would mix a lost reading with its
   healthy neighbors. So cells end wherever a reading's edge falls, and they vary in size.
 - **Do cells that meet only at a corner touch?** Yes, so a diagonal groove is one patch.
@@ -21,9 +17,11 @@
   runs out of memory. The map is all held at once. Should there be a cap?
 
 ## Rules that must always hold
-1. Where valid readings overlap, the map shows the thinnest.
-2. Lost contact is never shown as a thickness or as healthy metal. Every place without a valid
-   reading is listed for another scan.
+1. Where valid readings overlap, the map shows the thinnest. Lost contact never takes a thin reading
+   out of a patch.
+2. Lost contact is never shown as a thickness or as healthy metal. It stays listed for another scan
+   until a valid reading at least as fine covers it, and until then the map never calls that place
+   `valid`. Every place without a valid reading is listed too.
 3. Every reading on the map names its source, and that scan really took it at that place.
 4. Every thin cell is in exactly one patch. A patch that crosses a scan's edge or the top of the pipe
    is counted once, and patches that don't touch are counted apart.
@@ -33,12 +31,14 @@
 8. A scan adds cells only to the length of pipe that it reaches.
 
 ## Other rules
-- When valid readings tie, or all are lost, the source is the scan that was named first, and within
-  a scan the earlier reading.
+- When valid readings tie, or lost ones have the same size, the source is the scan that was named
+  first, and within a scan the earlier reading.
 - A reading of 0 is a hole through the wall, and not lost contact.
 - Lost contact between two thin cells doesn't join them. They're two patches, and both are open.
 - A patch at either end of the map is open.
-- A patch's or an area's scans are those whose readings the map kept there.
+- A patch's scans are those whose readings the map kept there.
+- Neighboring cells of a ring share a line of the map if they would read the same, even where
+  different lost readings leave them unconfirmed.
 - Lost contact and metal that wasn't scanned are listed as separate areas, even where they touch.
 - `--thin-below` has at most two decimals. More are refused, and not rounded.
 - `--map` replaces any file but a scan or the one that the report goes to. It can't be a pipe.

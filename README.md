@@ -43,14 +43,26 @@ along_from_mm,along_to_mm,around_from_mm,around_to_mm,state,thickness_mm,scan,li
 0,4,5,10,valid,12.70,right.pws,1,2
 ```
 Each line is a rectangle of wall, and together they cover the scanned stretch once. `state` is
-`valid`, `no_coupling`, `no_echo`, `probe_lifted` or `not_scanned`, and only `valid` has a thickness.
-`scan`, `line` and `sample` say which reading it is, counting from 1.
+`valid`, `unconfirmed`, `no_coupling`, `no_echo`, `probe_lifted` or `not_scanned`, and only the first
+two have a thickness. `scan`, `line` and `sample` say which reading it is, counting from 1.
 
 The pipe is cut into rings wherever a reading begins or ends along it, and each ring into cells at
 the edges of the readings in that ring. So nothing is averaged or resampled, and unscanned metal
 costs almost nothing. Scans that overlap without lining up make more cells, and at worst one for each
-square millimeter. A 12 m length of 12-inch pipe takes about 1 second and 80 MB of memory at 4 mm
-spacing, and up to 6 seconds and 700 MB at 1 mm if all of it is thin. Memory has no cap.
+square millimeter. A 12 m length of 12-inch pipe takes about 1 second and 120 MB of memory at 4 mm
+spacing, and up to 6 seconds and 800 MB at 1 mm if all of it is thin. Memory has no cap.
+
+## Lost contact
+A reading's *size* is its spacing along times its spacing around. Where they overlap, a valid reading
+clears a lost one only if its size is the same or smaller. It needn't be the one that the map keeps.
+
+A place with a valid reading, and also a lost one that nothing clears, is `unconfirmed`. The map
+shows its thinnest valid reading, and if that's thin, it's part of a patch. A patch that holds or
+touches such a place is open. The place is also listed as lost contact, in one area with any other
+that it touches.
+
+Of several lost readings at a place, the smallest counts. An area's `Scans` names that reading's
+scan, which says how fine the next one has to be. Where there's no valid reading, the map shows it.
 
 ## Scan files
 Positions are whole millimeters. *Along* runs downstream from the crew's datum. *Around* runs

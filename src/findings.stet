@@ -2,14 +2,14 @@
 import ./extent { Extent }
 import ./grid { Place }
 import ./groups { Mask, is_one_piece, is_whole }
-import ./mosaic { Mosaic }
-import ./scan { Millimeters, Reading, Thickness, millimeters }
+import ./mosaic { Entry, Mosaic }
+import ./scan { Millimeters, Thickness, millimeters }
 
 // A wall is thin if it's below this.
 pub type Limit = Millimeters where it > 0, "has to be above 0"
 
-fn cells_where(map: Mosaic, is_wanted: fn(Reading?) -> Bool) -> Mask {
-  Mask { rows: map.cells.map(row => row.map(cell => is_wanted(cell?.reading))) }
+fn cells_where(map: Mosaic, is_wanted: fn(Entry?) -> Bool) -> Mask {
+  Mask { rows: map.cells.map(row => row.map(cell => is_wanted(cell))) }
 }
 
 // A valid reading, and the lower corner of its cell.
@@ -20,7 +20,7 @@ pub data Patch {
   extent: Extent,
   thinnest: Spot,
   scans: List<u32>,     // The sources of its readings, in order.
-  may_be_larger: Bool,  // It touches metal that wasn't measured.
+  may_be_larger: Bool,  // It holds or touches metal that needs another scan.
 }
 
 // Returns the patches with the thinnest first.
@@ -53,7 +53,7 @@ pub fn patches(map: Mosaic, limit: Limit) -> List<Patch> {
 
   mask = cells_where(
     map,
-    reading => reading is some(:valid(thickness)) and millimeters(thickness) < limit,
+    cell => cell?.reading is some(:valid(thickness)) and millimeters(thickness) < limit,
   )
   thin = groups.find(map.grid, mask)
   measured = thin.map(cells => measure_patch(map, cells))
@@ -77,7 +77,7 @@ fn measure_patch(map: Mosaic, cells: [Place]) -> Patch {
     cells,
     extent: extent.measure(map.grid, cells),
     thinnest: spot(map, thinnest),
-    scans: source_scans(map, cells),
+    scans: scans_in(map, cells, entry => entry.source.scan),
     may_be_larger: cells.any(place => borders_the_unknown(map, place)),
   }
 }
@@ -98,21 +98,21 @@ fn borders_the_unknown(map: Mosaic, place: Place) -> Bool {
 
   if place.row == 0 or place.row == map.cells.size - 1 { return true }  // The map ends here.
   map.grid.surroundings(place)
-    .any(other => map.cells[other.row][other.column]?.reading is not some(:valid(_)))
+    .any(other => map.cells[other.row][other.column]?.finest.is_lost != false)
 }
 
-// An area that has no valid reading. `scans` are the sources of its lost readings.
+// An area that needs another scan. `scans` are the sources of its cells' smallest lost readings.
 pub data Gap { cells: List<Place>, extent: Extent, scans: List<u32> }
 
 // The two kinds are kept apart, since lost contact may mean that the surface needs cleaning first.
 pub data Rescans { lost_contact: List<Gap>, not_scanned: List<Gap> }
 
 pub fn rescans(map: Mosaic) -> Rescans {
-  // Only a valid reading keeps a cell off the list.
+  // Only a valid reading that's confirmed keeps a cell off the list.
   claim every place: Place {
     result.lost_contact.count(gap => gap.cells.has(place))
         + result.not_scanned.count(gap => gap.cells.has(place))
-      == if is_unmeasured(map, place) { 1 } else { 0 }
+      == if is_on(map, place) and not is_confirmed(map, place) { 1 } else { 0 }
   }
 
   // Each cell is listed under its own reason.
@@ -145,12 +145,12 @@ pub fn rescans(map: Mosaic) -> Rescans {
 
   // What the report says of each area is true of its cells.
   claim every gap in result.lost_contact + result.not_scanned {
-    gap.extent.describes(map.grid, gap.cells) and are_sources_of(gap.scans, map, gap.cells)
+    gap.extent.describes(map.grid, gap.cells) and are_finest_in(gap.scans, map, gap.cells)
   }
 
   Rescans {
-    lost_contact: gaps(map, cells_where(map, reading => reading is some(:lost(_)))),
-    not_scanned: gaps(map, cells_where(map, reading => reading is none)),
+    lost_contact: gaps(map, cells_where(map, cell => cell?.finest.is_lost == true)),
+    not_scanned: gaps(map, cells_where(map, cell => cell is none)),
   }
 }
 
@@ -167,14 +167,13 @@ fn gaps(map: Mosaic, mask: Mask) -> List<Gap> {
   groups.find(map.grid, mask).map(cells => Gap {
     cells,
     extent: extent.measure(map.grid, cells),
-    scans: source_scans(map, cells),
+    scans: scans_in(map, cells, entry => entry.finest.scan),
   })
 }
 
-fn source_scans(map: Mosaic, cells: [Place]) -> List<u32> {
-  claim are_sources_of(result, map, cells)
-
-  Set.of(cells.filter_map(place => map.cells[place.row][place.column]?.source.scan)).keys().sorted()
+fn scans_in(map: Mosaic, cells: [Place], scan_of: fn(Entry) -> u32) -> List<u32> {
+  scans = cells.filter_map(place => map.cells[place.row][place.column].map(scan_of))
+  Set.of(scans).keys().sorted()
 }
 
 pub spec fn is_on(map: Mosaic, place: Place) -> Bool {
@@ -187,12 +186,14 @@ pub spec fn is_thin(map: Mosaic, place: Place, limit: Limit) -> Bool {
     and thickness < limit.units
 }
 
-pub spec fn is_unmeasured(map: Mosaic, place: Place) -> Bool {
-  is_on(map, place) and map.cells[place.row][place.column]?.reading is not some(:valid(_))
+// The cell has a valid reading, and no lost contact.
+pub spec fn is_confirmed(map: Mosaic, place: Place) -> Bool {
+  thickness_in(map, place) is not none and not is_lost(map, place)
 }
 
+// The cell has lost contact that nothing has cleared, with or without a valid reading.
 pub spec fn is_lost(map: Mosaic, place: Place) -> Bool {
-  is_on(map, place) and map.cells[place.row][place.column]?.reading is some(:lost(_))
+  is_on(map, place) and map.cells[place.row][place.column]?.finest.is_lost == true
 }
 
 pub spec fn is_blank(map: Mosaic, place: Place) -> Bool {
@@ -220,14 +221,14 @@ pub spec fn is_thinnest_of(thinnest: Spot, map: Mosaic, cells: [Place]) -> Bool 
     }
 }
 
-// There's a valid reading on every side of the cells, and at every corner.
+// The cells are confirmed, and so is what's on every side of them and at every corner.
 pub spec fn is_enclosed(map: Mosaic, cells: [Place]) -> Bool {
   every place in cells { is_surrounded(map, place) }
 }
 
 spec fn is_surrounded(map: Mosaic, place: Place) -> Bool {
   0 < place.row < map.cells.size - 1 and every other: Place {
-    if map.grid.touches(place, other) { thickness_in(map, other) is not none }
+    if map.grid.touches(place, other) { is_confirmed(map, other) }
   }
 }
 
@@ -236,6 +237,15 @@ pub spec fn are_sources_of(scans: [u32], map: Mosaic, cells: [Place]) -> Bool {
   every scan: u32 {
     scans.has(scan) == any place in cells {
       is_on(map, place) and map.cells[place.row][place.column]?.source.scan == scan
+    }
+  }
+}
+
+// The list has just the scans that took the cells' finest readings.
+pub spec fn are_finest_in(scans: [u32], map: Mosaic, cells: [Place]) -> Bool {
+  every scan: u32 {
+    scans.has(scan) == any place in cells {
+      is_on(map, place) and map.cells[place.row][place.column]?.finest.scan == scan
     }
   }
 }

@@ -54,6 +54,16 @@ test "a rescan clears an area" {
     == Rescans { lost_contact: [], not_scanned: [] }
 }
 
+test "the reading that clears lost contact needn't be the one that the map keeps" {
+  map = Mosaic([drawn(["7"], spacing: 60), drawn(["x"]), drawn(["9"])])
+  expect map.cells[0][0]?.reading == :valid(700) and rescans(map).lost_contact.is_empty()
+}
+
+test "an unconfirmed place is one area with the lost contact that it touches" {
+  found = rescans(Mosaic([drawn(["9"], spacing: 20), drawn(["xx"], around: 10)]))
+  expect found.lost_contact.map(gap => (gap.extent.area, gap.scans)) == [(200, [1])]
+}
+
 test "a millimeter between two scans needs another" {
   found = rescans(Mosaic([drawn(["999999"]), drawn(["999999"], along: 11)]))
   expect found.not_scanned.map(gap => gap.extent)

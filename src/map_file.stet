@@ -1,8 +1,8 @@
 // Writes the combined map as CSV.
 import csv
 import ./grid { Axis }
-import ./mosaic { Entry, Mosaic }
-import ./scan { Span, millimeters }
+import ./mosaic { Entry, Mosaic, Source }
+import ./scan { Reading, Span, millimeters }
 
 const header: List<Text> = [
   "along_from_mm", "along_to_mm", "around_from_mm", "around_to_mm",
@@ -32,7 +32,19 @@ pub fn write<E>(map: Mosaic, names: [Text], add: fn([u8]) fails E) {
   }
 }
 
-// Other scans' edges can cut one reading into many cells, so equal neighbors share a line.
+// All that a line says of a cell.
+data Contents { reading: Reading, source: Source, has_lost_contact: Bool }
+
+fn contents_of(cell: Entry?) -> Contents? {
+  claim result?.reading == cell?.reading and result?.source == cell?.source
+  claim result?.has_lost_contact == cell?.finest.is_lost
+
+  Entry { reading, source, finest } = try cell
+  Contents { reading, source, has_lost_contact: finest.is_lost }
+}
+
+// Other scans' edges can cut one reading into many cells, so neighbors that would read the same
+// share a line.
 fn write_ring(edit out: csv.Writer, along: Span, around: Axis, cells: [Entry?], names: [Text]) {
   proved require cells.size == around.cell_count()
 
@@ -40,7 +52,7 @@ fn write_ring(edit out: csv.Writer, along: Span, around: Axis, cells: [Entry?], 
   claim before write_line(_, rings, arc, shown, given) {
     rings == along and given == names and every column in 0..cells.size {
       if arc.from < around.edges[column + 1] and around.edges[column] < arc.to {
-        cells[column] == shown
+        contents_of(cells[column]) == shown
       }
     }
   }
@@ -59,15 +71,16 @@ fn write_ring(edit out: csv.Writer, along: Span, around: Axis, cells: [Entry?], 
 
   var from = 0
   while from < cells.size {
-    cell = cells[from]
-    to = from + (cells[from..].find_where(other => other != cell) else cells.size - from)
+    shown = contents_of(cells[from])
+    to = from
+      + (cells[from..].find_where(cell => contents_of(cell) != shown) else cells.size - from)
     run = Span { from: around.edges[from], to: around.edges[to] }
-    write_line(edit out, along, run, cell, names)
+    write_line(edit out, along, run, shown, names)
     from = to
   }
 }
 
-fn write_line(edit out: csv.Writer, along: Span, around: Span, cell: Entry?, names: [Text]) {
+fn write_line(edit out: csv.Writer, along: Span, around: Span, cell: Contents?, names: [Text]) {
   write_span(edit out, along)
   write_span(edit out, around)
   write_contents(edit out, cell, names)
@@ -79,13 +92,14 @@ fn write_span(edit out: csv.Writer, span: Span) {
   out.write_cell("{span.to}")
 }
 
-fn write_contents(edit out: csv.Writer, cell: Entry?, names: [Text]) {
-  Entry { reading, source } = cell else {
+fn write_contents(edit out: csv.Writer, cell: Contents?, names: [Text]) {
+  Contents { reading, source, has_lost_contact } = cell else {
     for field in ["not_scanned", "", "", "", ""] { out.write_cell(field) }
     return
   }
 
   (state, thickness) = match reading {
+    :valid(hundredths) if has_lost_contact => ("unconfirmed", millimeters(hundredths).text())
     :valid(hundredths) => ("valid", millimeters(hundredths).text())
     :lost(loss) => (loss.name, "")
   }

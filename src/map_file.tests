@@ -26,6 +26,13 @@ test "a line gives a place, what was read there and its source" {
     """
 }
 
+test "a reading keeps one line over finer ones, except where they lost contact" {
+  fine = [drawn(["x"], spacing: 5), drawn(["x99"], around: 5, spacing: 5)]
+  expect text_of([drawn(["4"], spacing: 30)] + fine, ["a", "b", "c"]).lines()[1..4] == [
+    "0,5,0,10,unconfirmed,4.00,a,1,1", "0,5,10,30,valid,4.00,a,1,1", "0,5,30,60,not_scanned,,,,",
+  ]
+}
+
 test "a scan's name can't add a column, or run as a formula" {
   expect csv.rows(text_of([drawn(["9"])], ["a,\"b\""]), ',')[1][6] == "a,\"b\""
   expect csv.rows(text_of([drawn(["9"])], ["=1+1"]), ',')[1][6] == "'=1+1"

@@ -4,22 +4,39 @@ import ./scan { Arc, Reading, Scan, Span }
 
 // `scan` is a position in the list of scans. All three count from 0.
 pub data Source { scan: u32, line: u16, sample: u16 }
-pub data Entry { reading: Reading, source: Source }
+
+// The smallest of the readings at a place. A valid reading clears a lost one only if it's no
+// larger, so this one decides whether the place still has lost contact.
+pub data Finest { size: u32, is_lost: Bool, scan: u32 }
+
+// `reading` is the one that the map shows. If that's valid and the finest is lost, the place is
+// unconfirmed.
+pub data Entry { reading: Reading, source: Source, finest: Finest }
+  where reading is :valid(_) or (finest.is_lost and finest.scan == source.scan)
 
 // A cell is none if no scan reached it.
 pub type Mosaic { pub readonly grid: Grid, pub readonly cells: List<List<Entry?>> }
   claim @cells.size == @grid.rings.size
   claim every row in 0..@cells.size { @cells[row].size == @grid.rings[row].edges.size - 1 }
 
-// On a tie, the reading that came first stays.
-table replaces(new: Reading, kept: Reading) -> Bool {
-  :valid(thickness) | :valid(thinnest) => thickness < thinnest
-  :valid(_)         | :lost(_)         => true
-  :lost(_)          | _                => false
+// Of two that have one size, a valid reading counts as finer than a lost one.
+fn Finest.is_finer_than(self, other: Finest) -> Bool {
+  (@size, @is_lost) < (other.size, other.is_lost)
 }
 
+table replaces(new: Reading, kept: Reading, is_finer: Bool) -> Bool {
+  :valid(thickness) | :valid(thinnest) | _ => thickness < thinnest
+  :valid(_)         | :lost(_)         | _ => true
+  :lost(_)          | :valid(_)        | _ => false
+  :lost(_)          | :lost(_)         | _ => is_finer
+}
+
+// On a tie, the reading that came first stays.
 fn merged(cell: Entry?, entry: Entry) -> Entry? {
-  if cell is some(kept) and not replaces(entry.reading, kept.reading) { kept } else { entry }
+  kept = cell else return entry
+  is_finer = entry.finest.is_finer_than(kept.finest)
+  shown = if replaces(entry.reading, kept.reading, is_finer) { entry } else { kept }
+  Entry { ..shown, finest: if is_finer { entry.finest } else { kept.finest } }
 }
 
 // The claims are about each cell's corner. grid.no_cell_is_split extends them to the whole cell.
@@ -73,7 +90,9 @@ fn Mosaic.add_reading(edit self, scans: [Scan], source: Source) {
   claim @accounts_for(scans[source.scan], source.line, source.sample)
 
   from = scans[source.scan]
-  entry = Entry { reading: from.reading(source.line, source.sample), source }
+  reading = from.reading(source.line, source.sample)
+  finest = Finest { size: from.reading_size(), is_lost: reading is :lost(_), scan: source.scan }
+  entry = Entry { reading, source, finest }
   footprint = from.footprint(source.line, source.sample)
   rows = @grid.along.cells_in(footprint.along)
   merge_into(edit @cells, @grid.rings, rows, footprint.around, entry)

@@ -56,6 +56,9 @@ pub fn Scan.around(self) -> Travel {
   if @samples.direction.is_around { @samples } else { @lines }
 }
 
+// The area that each reading stands for, in square millimeters.
+pub fn Scan.reading_size(self) -> u32 { u32(@along().spacing * @around().spacing) }
+
 pub fn Scan.reading(self, line: Step, sample: Step) -> Reading {
   require line < @lines.count, sample < @samples.count
 

@@ -105,6 +105,16 @@ def the_widest_gap():
     check(["a", "b"], "5", lines, [gap])
 
 
+def the_largest_readings():
+    """Their sizes need all of 32 bits. The largest doesn't clear the next, or a thin ring."""
+    write_scan("a", MOST, (0, 0), (CLOCKWISE, MOST, 1), (DOWNSTREAM, MOST, 1), [900])
+    for side in MOST - 1, 1:
+        write_scan("b", MOST, (0, 0), (CLOCKWISE, MOST, 1), (DOWNSTREAM, side, 1), [NO_ECHO])
+        lines = [f"0,{side},0,{MOST},unconfirmed,9.00,a,1,1", f"{side},{MOST},0,{MOST},valid,9.00,a,1,1"]
+        area = f"R1|lost contact|0 to {side}|all the way|{side}|{MOST}|{side * MOST}|b"
+        check(["a", "b"], "5", lines, [area])
+
+
 def a_ring_between_long_strips():
     """The finest ring and the most lines meet. With shared columns, that's 8 billion cells."""
     write_scan("up", MOST, (0, 7), (CLOCKWISE, 1, 1), (UPSTREAM, 1, MOST), [400] * MOST)
@@ -141,5 +151,6 @@ the_most_lines()
 the_most_samples()
 more_readings_than_16_bits_count()
 the_widest_gap()
+the_largest_readings()
 a_ring_between_long_strips()
 more_scans_than_8_bits_count()
