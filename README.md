@@ -101,23 +101,27 @@ panic, and nothing is proved about time or memory.
 
 **Proved of the map:**
 - Every reading lies on the grid, and covers all of a cell or none of it.
-- A cell that any valid reading covers holds the thinnest of them. It holds lost contact only if no
-  valid reading covers it, and is blank only if no reading does.
+- A cell that any valid reading covers holds the thinnest of them. It shows a lost reading only if
+  no valid one covers it, and is blank only if no reading does.
+- A cell has lost contact if a lost reading covers it and no valid one at least as fine does, and
+  not otherwise. The scan that's named for it lost contact there, and none that's finer did.
 - A cell's source is a reading that was taken at that place and has that value.
 - The map's lines cover the grid once, and each is made from what every cell under it holds. This
-  proof stops at a line's values. Writing them as CSV is only tested.
+  proof stops at a line's values. Writing them as CSV, with the word for their state, is only tested.
 
 **Proved of the patches and the areas to scan again:**
 - Every thin cell is in exactly one patch, and no other cell is in any. Thin cells that touch are in
   the same patch, even across the top, and each patch is in one piece.
-- Every cell without a valid reading is in exactly one area, under the right reason, and no other
-  cell is in any. Cells that touch and have the same reason are in the same area, even across the
-  top, and each area is in one piece.
+- Every cell that's blank or has lost contact is in exactly one area, under the right reason, and no
+  other cell is in any. Cells that touch and have the same reason are in the same area, even across
+  the top, and each area is in one piece.
 - A patch's thinnest reading is that of the cell at `At`, and none of its cells is thinner. Patches
   are in order, thinnest first.
-- A patch is closed if it has a valid reading on every side and corner, and open otherwise.
+- A patch is closed if its own cells, and those on every side and corner, have a valid reading and
+  no lost contact. Otherwise it's open.
 - The box of a patch or an area holds all of its cells and is no larger than it has to be, even
-  across the top. Its `Area` is the sum of those cells, and its scans are their sources.
+  across the top. Its `Area` is the sum of those cells. A patch's scans are their sources, and an
+  area's are those named for its lost contact.
 - These proofs stop at the values that the report is made from. Wording them is only tested. It's
   proved that those values are the findings on the saved map, at the limit that was given, and that
   a run which succeeds has saved the map and printed all of the report.

@@ -172,6 +172,12 @@ fn gaps(map: Mosaic, mask: Mask) -> List<Gap> {
 }
 
 fn scans_in(map: Mosaic, cells: [Place], scan_of: fn(Entry) -> u32) -> List<u32> {
+  claim every scan: u32 {
+    result.has(scan) == any place in cells {
+      is_on(map, place) and map.cells[place.row][place.column].map(scan_of) == scan
+    }
+  }
+
   scans = cells.filter_map(place => map.cells[place.row][place.column].map(scan_of))
   Set.of(scans).keys().sorted()
 }

@@ -44,9 +44,19 @@ pub fn Mosaic.new(scans: [Scan]) -> Mosaic {
   require scans.size > 0, scans.all(other => other.circumference == scans[0].circumference)
   claim every source in scans { result.grid.fits(source) }
 
-  // Each cell holds a reading that was taken there, and no valid one taken there is thinner.
+  // Each cell's readings were taken there. No valid one taken there is thinner than the one that's
+  // shown, and none is finer than the finest.
   claim result.has_true_sources(scans)
   claim every at in 0..scans.size { result.accounts_for_lines(scans[at], scans[at].lines.count) }
+
+  // Lost contact stays until a valid reading at least as fine covers it, and no longer.
+  claim every row in 0..result.cells.size {
+    every column, cell in result.cells[row] {
+      (along, around) = (result.grid.along.edges[row], result.grid.rings[row].edges[column])
+      (cell?.finest.is_lost == true)
+        == any source in scans { is_uncleared(source, scans, along, around) }
+    }
+  }
 
   grid = Grid(scans, scans[0].circumference)
   cells: List<List<Entry?>> = grid.rings.map(ring => List.filled(ring.cell_count(), none))
@@ -144,6 +154,40 @@ pub spec fn is_as_thin(cell: Entry?, reading: Reading) -> Bool {
     and if reading is :valid(thickness) { entry.reading is :valid(kept) and kept <= thickness }
 }
 
+// The cell's finest reading is no larger than this one. If their sizes tie, it's lost only if this
+// one is.
+pub spec fn is_as_fine(cell: Entry?, size: Int, is_lost: Bool) -> Bool {
+  cell is some(entry)
+    and entry.finest.size <= size
+    and if entry.finest.size == size and entry.finest.is_lost { is_lost }
+}
+
+spec fn size_in(source: Scan) -> Int { source.lines.spacing * source.samples.spacing }
+
+// The scan has a reading at this position that's lost, or else one that's valid.
+spec fn has_reading(source: Scan, is_lost: Bool, along: Int, around: Int) -> Bool {
+  any line in 0..source.lines.count {
+    any sample in 0..source.samples.count {
+      source.covers(line, sample, along, around)
+        and (source.reading(line, sample) is :lost(_)) == is_lost
+    }
+  }
+}
+
+// The scan lost contact at this position, and each valid reading there is larger.
+pub spec fn is_uncleared(source: Scan, scans: [Scan], along: Int, around: Int) -> Bool {
+  has_reading(source, true, along, around) and every other in scans {
+    if has_reading(other, false, along, around) { size_in(other) > size_in(source) }
+  }
+}
+
+// The scan took such a reading at this position.
+pub spec fn Finest.is_from(self, scans: [Scan], along: Int, around: Int) -> Bool {
+  @scan < scans.size
+    and @size == size_in(scans[@scan])
+    and has_reading(scans[@scan], @is_lost, along, around)
+}
+
 // The entry's source is a reading that was taken at this position, and has this value.
 pub spec fn is_from(entry: Entry, scans: [Scan], along: Int, around: Int) -> Bool {
   Source { scan, line, sample } = entry.source
@@ -159,12 +203,13 @@ pub spec fn Mosaic.has_true_sources(self, scans: [Scan]) -> Bool {
     every column in 0..@cells[row].size {
       if @cells[row][column] is some(entry) {
         is_from(entry, scans, @grid.along.edges[row], @grid.rings[row].edges[column])
+          and entry.finest.is_from(scans, @grid.along.edges[row], @grid.rings[row].edges[column])
       }
     }
   }
 }
 
-// Each cell that this reading covers is at least as thin as it.
+// Each cell that this reading covers is at least as thin as it, and as fine.
 pub spec fn Mosaic.accounts_for(self, from: Scan, line: Int, sample: Int) -> Bool {
   every row in 0..@cells.size {
     every column in 0..@cells[row].size {
@@ -172,6 +217,7 @@ pub spec fn Mosaic.accounts_for(self, from: Scan, line: Int, sample: Int) -> Boo
           and 0 <= sample < from.samples.count
           and from.covers(line, sample, @grid.along.edges[row], @grid.rings[row].edges[column]) {
         is_as_thin(@cells[row][column], from.reading(line, sample))
+          and is_as_fine(@cells[row][column], size_in(from), from.reading(line, sample) is :lost(_))
       }
     }
   }
@@ -183,12 +229,13 @@ pub spec fn Mosaic.accounts_for_lines(self, from: Scan, count: Int) -> Bool {
   }
 }
 
-// No cell has become thicker or blank since `earlier`.
+// No cell has become thicker, coarser or blank since `earlier`.
 spec fn Mosaic.refines(self, earlier: Mosaic) -> Bool {
   @grid == earlier.grid and every row in 0..@cells.size {
     every column in 0..@cells[row].size {
       if earlier.cells[row][column] is some(entry) {
         is_as_thin(@cells[row][column], entry.reading)
+          and is_as_fine(@cells[row][column], entry.finest.size, entry.finest.is_lost)
       }
     }
   }
