@@ -112,6 +112,22 @@ test "a scan is never overwritten, whether or not it's an input" with scenarios 
   })
 }
 
+const not_a_map = "--map names a file that isn't an earlier map, and would be overwritten"
+
+test "a scan that's damaged at its start isn't overwritten, and nor are notes" with scenarios {
+  with_tool(() => {
+    var damaged = encode(drawn(["99"]))
+    damaged[3] = '2'
+    write_file("damaged.pws", damaged)
+    expect run_command("--thin-below 8 --map damaged.pws left.pws") == refusal(2, not_a_map)
+    expect read_file_bytes("damaged.pws") == damaged
+
+    write_file("notes.txt", "Datum is the weld.\n")
+    expect run_command("--thin-below 8 --map notes.txt left.pws") == refusal(2, not_a_map)
+    expect read_file("notes.txt") == "Datum is the weld.\n"
+  })
+}
+
 test "a map that can't be saved is an error" with scenarios {
   with_tool(() => {
     expect run_command("--thin-below 5 --map gone/map.csv left.pws")
@@ -226,5 +242,30 @@ test "of several lost readings, the smallest is named" with scenarios {
     expect rows_for("coarse.pws fine.pws")
       == [open_pit, "R1|lost contact|30 to 60|50 to 60|30|10|300|coarse.pws", "R2|{lost_middle}"]
     expect map_has("40,50,30,40,no_echo,,fine.pws,2,3")
+  })
+}
+
+test "an earlier map is replaced, and so is an empty file" with scenarios {
+  with_pit(screening(), () => {
+    var echoing = pit()
+    echoing.readings[5] = :valid(512)
+    echoing.readings[6] = :valid(1280)
+    write_file("fine.pws", encode(echoing))
+    write_file(
+      "map.csv",
+      """
+        along_from_mm,along_to_mm,around_from_mm,around_to_mm,state,thickness_mm,scan,line,sample
+        0,30,0,60,not_scanned,,,,
+
+        """,
+    )
+    expect rows_for("coarse.pws fine.pws")
+      == ["P1|5.12|40, 20|40 to 50|20 to 30|10|10|100|closed|fine.pws"]
+    expect map_has("40,50,20,30,valid,5.12,fine.pws,2,2")
+      and not map_has("0,30,0,60,not_scanned,,,,")
+
+    write_file("map.csv", "")
+    expect rows_for("coarse.pws").is_empty()
+    expect map_has("0,30,0,30,valid,12.70,coarse.pws,1,1")
   })
 }
