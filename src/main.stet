@@ -86,6 +86,18 @@ fn save_map(path: Path, map: Mosaic, names: [Text]) {
   claim never uses files except [files.read, io.save_with]
   claim before map_file.write(written, given, _) { written == map and given == names }
 
+  // An ordinary file is replaced only if it was found to be empty, or to begin as a map does.
+  claim before io.save_with(saved) {
+    any io.stat(asked) returned found {
+      asked == saved
+        and (found?.kind != :file or every contents: List<u8> {
+          if io.holds(saved.display(), contents) {
+            contents.is_empty() or contents.starts_with("along_from_mm,")
+          }
+        })
+    }
+  }
+
   // A save that failed is never passed off as done.
   claim if succeeds {
     any io.save_with(saved) returned _ { saved == path }

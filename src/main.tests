@@ -128,6 +128,26 @@ test "a scan that's damaged at its start isn't overwritten, and nor are notes" w
   })
 }
 
+// How much of a map's first line a drawn file begins with.
+type Likeness = Int where 0 <= it <= 16
+
+test "a file is replaced only if it's empty or begins as a map does" (
+  before: List<u8>?,
+  likeness: Likeness,
+  after: List<u8>,
+) with scenarios {
+  contents = concat([before else [], "along_from_mm,al"[..likeness], after])
+  with_tool(() => {
+    write_file("out", contents)
+    outcome = run_command("--thin-below 5 --map out left.pws")
+    if contents.is_empty() or contents.starts_with("along_from_mm,") {
+      expect outcome.exit_code == 0 and read_file_bytes("out") != contents
+    } else {
+      expect outcome.exit_code == 2 and outcome.stdout == "" and read_file_bytes("out") == contents
+    }
+  })
+}
+
 test "a map that can't be saved is an error" with scenarios {
   with_tool(() => {
     expect run_command("--thin-below 5 --map gone/map.csv left.pws")
