@@ -8,9 +8,6 @@
 - **Do cells that meet only at a corner touch?** Yes, so a diagonal groove is one patch.
 - **Which metal should have been scanned?** All the way around the pipe, from the first scanned
   position along it to the last. Any gap in that stretch needs another scan.
-- **What may `--map` replace?** A scan is known by its first four bytes, so one that's damaged there,
-  or is in a later format, is overwritten like any other file, as after `--map *.pws`. Should it
-  replace only an earlier map?
 - **Will the map be read by a tool that just splits on commas?** A line with a negative position has
   its fields in quotes, which is valid CSV but would trip such a tool. Should numbers always be bare?
 - **How large can a survey be?** The spec sets no limit, so none is refused, and a large enough one
@@ -26,7 +23,8 @@
 4. Every thin cell is in exactly one patch. A patch that crosses a scan's edge or the top of the pipe
    is counted once, and patches that don't touch are counted apart.
 5. A damaged scan is refused, and no map is made from the others.
-6. A run never overwrites a scan, and never leaves half a map under the map's name.
+6. A run never replaces a file that holds anything but an earlier map, and never leaves half a map
+   under the map's name.
 7. A run that exits with 0 has written both the map and the report.
 8. A scan adds cells only to the length of pipe that it reaches.
 
@@ -41,7 +39,8 @@
   different lost readings leave them unconfirmed.
 - Lost contact and metal that wasn't scanned are listed as separate areas, even where they touch.
 - `--thin-below` has at most two decimals. More are refused, and not rounded.
-- `--map` replaces any file but a scan or the one that the report goes to. It can't be a pipe.
+- `--map` can't be a pipe. If it names a file that can't be read, nothing is replaced, and the exit
+  code is 3.
 - A run that's stopped while it saves leaves a hidden `.NAME.….saving~` file beside the map. The next
   save removes it.
 - If an option is given twice, the last one counts. A scan that's named twice is counted twice in the

@@ -36,6 +36,10 @@ The exit code is 0 once the map and the report are written, whatever they show. 
 scan or one with another circumference, 2 for a wrong option or a file that can't be read, and 3 if
 output couldn't be written. If the report's reader stops early, as `head` does, it may be 141.
 
+`--map` takes a new name, /dev/null, or a file that's empty or begins with `along_from_mm,`, as an
+earlier map does. For any other file, or the one that the report goes to, the run exits with 2 and
+changes nothing.
+
 ## The map
 ```text
 along_from_mm,along_to_mm,around_from_mm,around_to_mm,state,thickness_mm,scan,line,sample
@@ -136,6 +140,8 @@ panic, and nothing is proved about time or memory.
 - The options, the messages and the exit codes.
 - That a kill, a power loss or a failing disk leaves the old map or the new one.
 
-**Checked on every run:** that `--map` names neither a scan nor the file that the report goes to.
-It's proved that the map is the only file that a run saves, and that both checks have passed first.
-Recognizing those files is only tested.
+**Checked on every run:** what `--map` names. It's proved that the map is the only file that a run
+saves, and that a file is replaced only if it was found to be empty or to begin as a map does. That's
+looked at just before the save, so a file that another program puts there during the save isn't seen.
+It's also proved that the check for the report's file has passed first. Recognizing that file is only
+tested.

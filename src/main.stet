@@ -66,10 +66,18 @@ fn read_scans(files: [cli.File]) -> List<Scan> {
   scans
 }
 
+fn begins_with(file: io.File, magic: Str) -> Bool {
+  file.read_exact(0, magic.size) is some(start) and start == magic.bytes
+}
+
 fn holds_a_scan(path: Path) -> Bool {
+  io.stat(path)?.kind == :file and begins_with(io.open(path), scan_file.magic)
+}
+
+fn holds_anything_but_a_map(path: Path) -> Bool {
   if io.stat(path)?.kind != :file { return false }
-  io.open(path).read_exact(0, scan_file.magic.size) is some(start)
-    and start == scan_file.magic.bytes
+  file = io.open(path)
+  file.size() > 0 and not begins_with(file, map_file.magic)
 }
 
 // Saving replaces a file, so whatever was printed to it afterward would be lost. A device such as
@@ -110,6 +118,12 @@ fn save_map(path: Path, map: Mosaic, names: [Text]) {
 
     if receives_the_report(path) {
       fail Failure.unusable_file("--map names the file where the report goes")
+    }
+
+    if holds_anything_but_a_map(path) {
+      fail Failure.unusable_file(
+        "--map names a file that isn't an earlier map, and would be overwritten"
+      )
     }
 
     io.save_with(path, add => map_file.write(map, names, add))

@@ -157,7 +157,7 @@ test "a map that can't be saved is an error" with scenarios {
 
 test "whatever fails, the map is the old one or the new one" with scenarios {
   with_tool(() => {
-    write_file("map.csv", "an earlier map")
+    write_file("map.csv", "along_from_mm,and the rest of an earlier map")
     check_all_or_nothing("--thin-below 5 --map map.csv left.pws right.pws")
   })
 }

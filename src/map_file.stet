@@ -4,6 +4,9 @@ import ./grid { Axis }
 import ./mosaic { Entry, Mosaic, Source }
 import ./scan { Reading, Span, millimeters }
 
+// Every map begins with this, which is how an earlier one is known.
+pub const magic = "along_from_mm,"
+
 const header: List<Text> = [
   "along_from_mm", "along_to_mm", "around_from_mm", "around_to_mm",
   "state", "thickness_mm", "scan", "line", "sample",

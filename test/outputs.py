@@ -32,7 +32,7 @@ def set_up():
     write_scan("scan", (0, 0), (CLOCKWISE, 10, 2), (DOWNSTREAM, 10, 2), lambda *_: 400)
     os.mkdir("folder")
     for name in "a", "folder/a":
-        Path(name).write_text("earlier\n")
+        Path(name).write_text("along_from_mm,earlier\n")
     os.symlink("a", "soft")
     os.link("a", "hard")
     os.symlink("new", "dangling")

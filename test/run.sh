@@ -23,6 +23,16 @@ for map in soft.csv hard.csv; do
   cmp "$map" original
 done
 
+# Nor is any other file that isn't a map.
+ln -s notes.txt notes.csv
+for map in notes.txt notes.csv; do
+  code=0
+  "$PROGRAM" --thin-below 5 --map "$map" left.pws 2> err || code=$?
+  [ "$code" = 2 ]
+  grep -q "isn't an earlier map" err
+  [ "$(cat "$map")" = 'not a scan' ]
+done
+
 # A report that can't be written isn't taken for a clean bill of health.
 if [ -e /dev/full ]; then
   code=0
@@ -34,5 +44,11 @@ fi
 # Nor is one that went to the file that the map was to replace.
 code=0
 "$PROGRAM" --thin-below 8 --map both.txt left.pws > both.txt 2> err || code=$?
+[ "$code" = 2 ]
+grep -q "where the report goes" err
+
+# That's the reason given even if the file holds something else.
+code=0
+"$PROGRAM" --thin-below 8 --map notes.txt left.pws >> notes.txt 2> err || code=$?
 [ "$code" = 2 ]
 grep -q "where the report goes" err
