@@ -33,6 +33,12 @@ test "a reading keeps one line over finer ones, except where they lost contact" 
   ]
 }
 
+test "a line upstream of the datum has no quotes" {
+  source = Scan { ..drawn(["9"], along: -10), readings: [:valid(1270)] }
+  expect text_of([source], ["neg.pws"]).lines()[1..]
+    == ["-10,0,0,10,valid,12.70,neg.pws,1,1", "-10,0,10,60,not_scanned,,,,"]
+}
+
 test "a scan's name can't add a column, or run as a formula" {
   expect csv.rows(text_of([drawn(["9"])], ["a,\"b\""]), ',')[1][6] == "a,\"b\""
   expect csv.rows(text_of([drawn(["9"])], ["=1+1"]), ',')[1][6] == "'=1+1"
