@@ -44,6 +44,49 @@ test "a scan's name can't add a column, or run as a formula" {
   expect csv.rows(text_of([drawn(["9"])], ["=1+1"]), ',')[1][6] == "'=1+1"
 }
 
+// What CSV or a spreadsheet gives a meaning to, and a few that are plain.
+const name_parts: List<Text> = [
+  "a",
+  "5",
+  ".pws",
+  "é",
+  " ",
+  "/",
+  ",",
+  "\"",
+  "\n",
+  "\r",
+  ";",
+  "\t",
+  "=",
+  "+",
+  "-",
+  "@",
+  "'",
+  "\u{feff}",
+]
+
+type NamePart = Int where 0 <= it < 18
+
+test "only a name is ever in quotes, and only for a comma, a quote or a line break" (
+  first: NamePart,
+  rest: List<NamePart>,
+  along: i32,
+) {
+  name = name_parts[first] + rest.map(at => name_parts[at]).join("")
+  source = drawn(["9"], along: along, spacing: 60)
+  file = text_of([source], [name])
+  marked = csv.rows(file, ',')[1][6]
+  expect csv.unescape_formula(marked) == name
+  if name[0] is '=' | '@' or name.starts_with("+a") or name.starts_with("-a") {
+    expect marked.starts_with("'")
+  }
+
+  needs_quotes = name.bytes.any(byte => byte is ',' | '"' | '\n' | '\r')
+  field = if needs_quotes { "\"" + marked.replace("\"", "\"\"") + "\"" } else { copy marked }
+  expect file.cut('\n').1 == "{along},{Int(along) + 60},0,60,valid,9.00,{field},1,1\n"
+}
+
 fn expected_fields(wall: Wall, square: Square) -> Text {
   kept = wall.kept(square) else return "not_scanned,,,,"
   source = "scan{kept.scan},{kept.line + 1},{kept.sample + 1}"
@@ -65,7 +108,8 @@ fn expect_model(scans: [Scan], zoom: Zoom = Zoom {}) {
   wall = Wall(scans)
   names = List.filled_by(scans.size, at => "scan{at}")
   var seen = Set<Square>()
-  for fields in csv.rows(text_of(zoom.scans(scans), names), ',')[1..] {
+  for line in text_of(zoom.scans(scans), names).lines()[1..] {
+    fields = line.split(',').list()  // As the crew's scripts do, so quotes would show.
     bounds = fields[..4].map(field => field.to_int() else panic("a bound is a number"))
     rings = bounds[..2].map(bound => unscaled(bound - zoom.shift, zoom.along))
     arc = bounds[2..].map(bound => unscaled(bound, zoom.around))

@@ -1,6 +1,5 @@
 #!/usr/bin/env python3
 """Runs the built program at the limits of the scan format, and checks every line that it writes."""
-import csv
 import os
 import re
 import struct
@@ -32,12 +31,11 @@ def check(names, limit, map_lines, findings):
     rows = [re.sub("  +", "|", row) for row in report.splitlines() if re.match(r"[PR]\d", row)]
     assert rows == findings, report
 
-    # A line that starts with a minus sign has its fields in quotes.
     with open("map.csv", newline="") as file:
-        written = list(csv.reader(file))[1:]
+        written = file.read().split("\n")[1:-1]
     assert len(written) == len(map_lines), (len(written), len(map_lines))
     for got, expected in zip(written, map_lines):
-        assert got == expected.split(","), (got, expected)
+        assert got == expected, (got, expected)
 
 
 def the_most_lines():
