@@ -8,8 +8,6 @@
 - **Do cells that meet only at a corner touch?** Yes, so a diagonal groove is one patch.
 - **Which metal should have been scanned?** All the way around the pipe, from the first scanned
   position along it to the last. Any gap in that stretch needs another scan.
-- **Will the map be read by a tool that just splits on commas?** A line with a negative position has
-  its fields in quotes, which is valid CSV but would trip such a tool. Should numbers always be bare?
 - **How large can a survey be?** The spec sets no limit, so none is refused, and a large enough one
   runs out of memory. The map is all held at once. Should there be a cap?
 
@@ -45,5 +43,5 @@
   save removes it.
 - If an option is given twice, the last one counts. A scan that's named twice is counted twice in the
   report's first line, and changes nothing else.
-- In the map, a scan's name gets a `'` in front if a spreadsheet would run it as a formula.
-- The map is CSV, and any field may be in quotes. All are on a line with a negative position along.
+- In the map, a scan's name gets a `'` in front if a spreadsheet would run it as a formula. So does
+  such a part of a name after a comma, a semicolon, a tab or a line break.

@@ -48,7 +48,8 @@ along_from_mm,along_to_mm,around_from_mm,around_to_mm,state,thickness_mm,scan,li
 ```
 Each line is a rectangle of wall, and together they cover the scanned stretch once. `state` is
 `valid`, `unconfirmed`, `no_coupling`, `no_echo`, `probe_lifted` or `not_scanned`, and only the first
-two have a thickness. `scan`, `line` and `sample` say which reading it is, counting from 1.
+two have a thickness. `scan`, `line` and `sample` say which reading it is, counting from 1. Only a
+scan's name is ever in quotes, and only if it holds a comma, a quote or a line break.
 
 The pipe is cut into rings wherever a reading begins or ends along it, and each ring into cells at
 the edges of the readings in that ring. So nothing is averaged or resampled, and unscanned metal

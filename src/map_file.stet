@@ -7,10 +7,8 @@ import ./scan { Reading, Span, millimeters }
 // Every map begins with this, which is how an earlier one is known.
 pub const magic = "along_from_mm,"
 
-const header: List<Text> = [
-  "along_from_mm", "along_to_mm", "around_from_mm", "around_to_mm",
-  "state", "thickness_mm", "scan", "line", "sample",
-]
+const header =
+  "along_from_mm,along_to_mm,around_from_mm,around_to_mm,state,thickness_mm,scan,line,sample\n"
 
 // Passes the file to `add` a row of the grid at a time. `names` has a name for each scan.
 pub fn write<E>(map: Mosaic, names: [Text], add: fn([u8]) fails E) {
@@ -22,16 +20,18 @@ pub fn write<E>(map: Mosaic, names: [Text], add: fn([u8]) fails E) {
       and along.to == map.grid.along.edges[row + 1]
       and around == map.grid.rings[row]
       and cells == map.cells[row]
-      and given == names
+      and given.size == names.size
+      and every at, name in names { given[at] == name_field(name) }
   }
 
   claim if succeeds { write_ring.calls.size == map.cells.size }
 
-  var out = csv.Writer.for_people(',', line_ending: :lf)
-  out.write_row(header)
+  fields = names.map(name => name_field(name))
+  var out: Text = header
   for row, cells in map.cells {
-    write_ring(edit out, map.grid.along.span(row), map.grid.rings[row], cells, names)
-    add(out.take_text())
+    write_ring(edit out, map.grid.along.span(row), map.grid.rings[row], cells, fields)
+    add(out)
+    out.clear()
   }
 }
 
@@ -48,7 +48,7 @@ fn contents_of(cell: Entry?) -> Contents? {
 
 // Other scans' edges can cut one reading into many cells, so neighbors that would read the same
 // share a line.
-fn write_ring(edit out: csv.Writer, along: Span, around: Axis, cells: [Entry?], names: [Text]) {
+fn write_ring(edit out: Text, along: Span, around: Axis, cells: [Entry?], names: [Text]) {
   proved require cells.size == around.cell_count()
 
   // A line shows what each cell under it holds, so it can't paint over a thin or a lost one.
@@ -83,21 +83,10 @@ fn write_ring(edit out: csv.Writer, along: Span, around: Axis, cells: [Entry?], 
   }
 }
 
-fn write_line(edit out: csv.Writer, along: Span, around: Span, cell: Contents?, names: [Text]) {
-  write_span(edit out, along)
-  write_span(edit out, around)
-  write_contents(edit out, cell, names)
-  out.end_row()
-}
-
-fn write_span(edit out: csv.Writer, span: Span) {
-  out.write_cell("{span.from}")
-  out.write_cell("{span.to}")
-}
-
-fn write_contents(edit out: csv.Writer, cell: Contents?, names: [Text]) {
+fn write_line(edit out: Text, along: Span, around: Span, cell: Contents?, names: [Text]) {
+  out.add("{along.from},{along.to},{around.from},{around.to},")
   Contents { reading, source, has_lost_contact } = cell else {
-    for field in ["not_scanned", "", "", "", ""] { out.write_cell(field) }
+    out.add("not_scanned,,,,\n")
     return
   }
 
@@ -107,9 +96,23 @@ fn write_contents(edit out: csv.Writer, cell: Contents?, names: [Text]) {
     :lost(loss) => (loss.name, "")
   }
 
-  out.write_cell(state)
-  out.write_cell(thickness)
-  out.write_cell(names[source.scan])
-  out.write_cell("{Int(source.line) + 1}")
-  out.write_cell("{Int(source.sample) + 1}")
+  (line, sample) = (Int(source.line) + 1, Int(source.sample) + 1)
+  out.add("{state},{thickness},{names[source.scan]},{line},{sample}\n")
+}
+
+// The crew's scripts split on commas, so a name is in quotes only where CSV needs them. Both kinds
+// of csv.Writer quote more than that.
+fn name_field(name: Str) -> Text {
+  marked = with_formulas_marked(name)
+  if not name.bytes.any(byte => byte is ',' | '"' | '\n' | '\r') { return marked }
+  "\"" + marked.replace("\"", "\"\"") + "\""
+}
+
+// Puts a ' before anything that a spreadsheet would run. The library does that only as it writes
+// a cell, so this writes one and reads it back.
+fn with_formulas_marked(name: Str) -> Text {
+  var out = csv.Writer.for_people(',')
+  out.write_cell(name)
+  rows = csv.rows(out.take_text(), ',') catch _ { panic("the library reads what it wrote") }
+  rows[0][0]
 }
