@@ -1,15 +1,7 @@
 # Notes
 
 ## Open questions about the spec
-- **How thin is thin?** The spec gives no limit, so each run has to state one. A wall that is exactly
-  at the limit isn't thin.
-- **How large is a cell?** The spec doesn't say, and a fixed size would mix a lost reading with its
-  healthy neighbors. So cells end wherever a reading's edge falls, and they vary in size.
-- **Do cells that meet only at a corner touch?** Yes, so a diagonal groove is one patch.
-- **Which metal should have been scanned?** All the way around the pipe, from the first scanned
-  position along it to the last. Any gap in that stretch needs another scan.
-- **How large can a survey be?** The spec sets no limit, so none is refused, and a large enough one
-  runs out of memory. The map is all held at once. Should there be a cap?
+None.
 
 ## Rules that must always hold
 1. Where valid readings overlap, the map shows the thinnest. Lost contact never takes a thin reading
@@ -27,6 +19,12 @@
 8. A scan adds cells only to the length of pipe that it reaches.
 
 ## Other rules
+- Each run states its limit, and a wall that's exactly at it isn't thin.
+- Cells end wherever a reading's edge falls, so they vary in size.
+- Cells that meet only at a corner touch, so a diagonal groove is one patch.
+- The whole ring should have been scanned, from the first scanned position along the pipe to the
+  last. Any gap in that stretch needs another scan.
+- There's no cap on a survey's size. README.md gives the memory that one takes.
 - When valid readings tie, or lost ones have the same size, the source is the scan that was named
   first, and within a scan the earlier reading.
 - A reading of 0 is a hole through the wall, and not lost contact.

@@ -37,7 +37,7 @@ scan or one with another circumference, 2 for a wrong option or a file that can'
 output couldn't be written. If the report's reader stops early, as `head` does, it may be 141.
 
 `--map` takes a new name, /dev/null, or a file that's empty or begins with `along_from_mm,`, as an
-earlier map does. For any other file, or the one that the report goes to, the run exits with 2 and
+earlier map does. For any other ordinary file, or the one that the report goes to, the run exits with 2 and
 changes nothing.
 
 ## The map
@@ -54,8 +54,12 @@ scan's name is ever in quotes, and only if it holds a comma, a quote or a line b
 The pipe is cut into rings wherever a reading begins or ends along it, and each ring into cells at
 the edges of the readings in that ring. So nothing is averaged or resampled, and unscanned metal
 costs almost nothing. Scans that overlap without lining up make more cells, and at worst one for each
-square millimeter. A 12 m length of 12-inch pipe takes about 1 second and 120 MB of memory at 4 mm
-spacing, and up to 6 seconds and 800 MB at 1 mm if all of it is thin. Memory has no cap.
+square millimeter.
+
+There's no cap on a survey's size, and the map is all held in memory. That takes about 30 bytes for
+each cell, or 65 if it's thin or needs another scan. A 12 m length of 12-inch pipe takes under a second
+and 120 MB at 4 mm spacing. At 1 mm it takes 380 MB, and up to 5 seconds and 800 MB if all of it is
+thin or lost.
 
 ## Lost contact
 A reading's *size* is its spacing along times its spacing around. Where they overlap, a valid reading
