@@ -84,7 +84,7 @@ proof fn next_cell_meets(grid: Grid, group: [Place], at: Size, arc: Span) {
 
   // The arc has both ends of the earlier cell, and its position that's nearest to the new one.
   prove is_in_cell(touched.from, grid, earlier)
-  prove is_in_cell(touched.to - 1, grid, earlier)
+  prove is_in_cell(touched.to - 1, grid, earlier)  // The new cell may be just over the top.
   prove is_in_cell(max(touched.from, min(cell.from, touched.to - 1)), grid, earlier)
 }
 

@@ -95,6 +95,8 @@ fn take_group(grid: Grid, edit mask: Mask, start: Place) -> List<Place> {
   mask.remove(start)
   while next < group.size {
     invariant is_one_piece(grid, group) and is_moved(group, old mask, mask)
+
+    // The cells before `next` have no neighbors left to take.
     invariant every i in 0..next {
       every other: Place {
         if grid.touches(group[i], other) { not mask.has(other) }
