@@ -17,13 +17,19 @@ None.
    under the map's name.
 7. A run that exits with 0 has written both the map and the report.
 8. A scan adds cells only to the length of pipe that it reaches.
+9. In a plan, every due place is in exactly one job, and no job exceeds the scanner's reach. Scanning
+   each job at its spacing with good contact confirms everything that was due.
+10. Confirmed, due and tolerated metal add up to the scope. Metal that's unscanned, or near an open
+    patch, is never tolerated.
+11. Asking for a plan changes nothing in the map or the rest of the report. A run whose plan is
+    refused prints no report and changes no file.
 
 ## Other rules
 - Each run states its limit, and a wall that's exactly at it isn't thin.
 - Cells end wherever a reading's edge falls, so they vary in size.
 - Cells that meet only at a corner touch, so a diagonal groove is one patch.
 - The whole ring should have been scanned, from the first scanned position along the pipe to the
-  last. Any gap in that stretch needs another scan.
+  last. Any gap in that stretch is listed for another scan, whatever a plan's scope is.
 - There's no cap on a survey's size. README.md gives the memory that one takes.
 - When valid readings tie, or lost ones have the same size, the source is the scan that was named
   first, and within a scan the earlier reading.
@@ -43,3 +49,12 @@ None.
   report's first line, and changes nothing else.
 - In the map, a scan's name gets a `'` in front if a spreadsheet would run it as a formula. So does
   such a part of a name after a comma, a semicolon, a tab or a line break.
+- A number in a plan's options has no `+`, and a `-` only along the pipe. Leading zeros count toward
+  its nine digits. The map's stretch is the default scope even if it needs more digits.
+- The scope's arc and the number of jobs are checked after the scans are read, so a damaged scan is
+  reported first.
+- A reach as wide as the pipe still has a block's edge at the scope's FROM around, and no job crosses
+  that.
+- When jobs are put in order, a start around is measured from the top, as it's printed, and not from
+  the scope's FROM.
+- A job's spacing may be larger than the job, or than the reach.
