@@ -9,7 +9,7 @@ pub type Axis { pub readonly edges: List<Int> }
     every j in 0..i { @edges[j] < @edges[i] }
   }
 
-fn Axis.new(take edges: List<Int>) -> Axis {
+pub fn Axis.new(take edges: List<Int>) -> Axis {
   require edges.size > 0
   claim every edge: Int { result.edges.has(edge) == (old edges).has(edge) }
 
@@ -22,6 +22,11 @@ fn Axis.new(take edges: List<Int>) -> Axis {
 pub fn Axis.cell_count(self) -> Size { @edges.size - 1 }
 pub fn Axis.span(self, cell: Int) -> Span { Span { from: @edges[cell], to: @edges[cell + 1] } }
 pub fn Axis.whole(self) -> Span { Span { from: @edges[0], to: @edges[@cell_count()] } }
+
+// The cell that a position is in, unless it's past either end.
+pub fn Axis.cell_at(self, position: Int) -> Size? {
+  if @whole().has(position) { @edges.partition_point(edge => edge <= position) - 1 } else { none }
+}
 
 // The cells that begin inside a span.
 pub fn Axis.cells_in(self, span: Span) -> Span {

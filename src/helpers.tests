@@ -1,7 +1,9 @@
 // Scans for the tests, and a writer for their files.
 import crc
 import random
-import ./scan { Count, Direction, Length, Loss, Reading, Scan, Travel }
+import ./region { Region }
+import ./request { Reach, Request }
+import ./scan { Count, Direction, Length, Loss, Reading, Scan, Span, Travel }
 
 pub fn travel(direction: Direction, spacing: Length, count: Count) -> Travel {
   Travel { direction, spacing, count }
@@ -150,6 +152,23 @@ fn pitted_reading(edit rng: random.Rng) -> Reading {
     0 => :valid(u16(rng.below(600)))
     1 => :lost(Loss.all[rng.below(3)])
     else => :valid(u16(600 + rng.below(900)))
+  }
+}
+
+// A request for a Survey or a pitted wall. Its scope may miss the map, and its reach or its margin
+// may go right around the pipe.
+pub fn drawn_request(seed: u64, circumference: Length) -> Request {
+  var rng = random.new(seed)
+  (from, width) = (rng.below(40) - 28, min(1 + rng.below(circumference * 3 / 2), circumference))
+  Request {
+    reach: Reach { length: 1 + rng.below(20), width: 1 + rng.below(circumference + 2) },
+    scope: Region {
+      along: Span { from, to: from + 1 + rng.below(45) },
+      around_from: if width == circumference { 0 } else { rng.below(circumference) },
+      width,
+    },
+    margin: 1 + rng.below(if rng.below(4) == 0 { 16 } else { 2 }),
+    tolerance: [0, 1, 2, 4, rng.below(20), 1000][rng.below(6)],
   }
 }
 

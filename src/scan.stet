@@ -70,6 +70,13 @@ pub data Span { from: Int, to: Int }
 
 pub fn Span.has(self, position: Int) -> Bool { @from <= position < @to }
 pub fn Span.size(self) -> Int { @to - @from }
+pub fn Span.is_empty(self) -> Bool { @to <= @from }
+
+// The positions that are in both. Its size is 0 if there are none.
+pub fn Span.common(self, other: Span) -> Span {
+  from = max(@from, other.from)
+  Span { from, to: max(from, min(@to, other.to)) }
+}
 
 // A stretch around the pipe. `past_top` is empty unless it carries on over the top.
 pub data Arc { before_top: Span, past_top: Span }
