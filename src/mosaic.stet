@@ -101,7 +101,7 @@ fn Mosaic.add_reading(edit self, scans: [Scan], source: Source) {
 
   from = scans[source.scan]
   reading = from.reading(source.line, source.sample)
-  finest = Finest { size: from.reading_size(), is_lost: reading is :lost(_), scan: source.scan }
+  finest = Finest { size: from.spacing().size(), is_lost: reading is :lost(_), scan: source.scan }
   entry = Entry { reading, source, finest }
   footprint = from.footprint(source.line, source.sample)
   rows = @grid.along.cells_in(footprint.along)

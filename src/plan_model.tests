@@ -1,9 +1,11 @@
 // A slow model of a plan, which follows the rules' words a square millimeter at a time. It uses the
 // program's types, but none of its functions.
 import ./due { Tally }
+import ./extent { Extent }
 import ./findings { Patch }
 import ./model { Square, Wall }
 import ./request { Request }
+import ./scan { Span }
 
 // A square that's due. `patches` are the positions of the open ones that it's near.
 pub data Due { square: Square, patches: List<Int>, lost_by: Int? }
@@ -55,4 +57,32 @@ fn is_near(wall: Wall, square: Square, patch: Patch, margin: Int) -> Bool {
   }
 
   false
+}
+
+// How far clockwise a square is from the scope's corner.
+fn past_corner(wall: Wall, request: Request, square: Square) -> Int {
+  (square.around - request.scope.around_from).floor_mod(wall.circumference)
+}
+
+// The due squares of each block that has any.
+pub fn by_block(wall: Wall, request: Request, due: [Due]) -> List<List<Due>> {
+  due
+    .group_by(
+      one => (
+        (one.square.along - request.scope.along.from).floor_div(request.reach.length),
+        past_corner(wall, request, one.square) / request.reach.width,
+      )
+    )
+    .values()
+}
+
+pub fn box_of(wall: Wall, request: Request, block: [Due]) -> Extent {
+  clockwise = block.map(due => due.square).sorted_by(square => past_corner(wall, request, square))
+  (first, last) = (clockwise[0], clockwise[clockwise.size - 1])
+  Extent {
+    along: Span { from: block[0].square.along, to: block[block.size - 1].square.along + 1 },
+    around_from: first.around,
+    width: (last.around - first.around).floor_mod(wall.circumference) + 1,
+    area: block.size,
+  }
 }

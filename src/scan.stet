@@ -56,8 +56,14 @@ pub fn Scan.around(self) -> Travel {
   if @samples.direction.is_around { @samples } else { @lines }
 }
 
+pub data Spacing { along: Length, around: Length }
+
+pub fn Scan.spacing(self) -> Spacing {
+  Spacing { along: @along().spacing, around: @around().spacing }
+}
+
 // The area that each reading stands for, in square millimeters.
-pub fn Scan.reading_size(self) -> u32 { u32(@along().spacing * @around().spacing) }
+pub fn Spacing.size(self) -> u32 { u32(@along * @around) }
 
 pub fn Scan.reading(self, line: Step, sample: Step) -> Reading {
   require line < @lines.count, sample < @samples.count
@@ -71,6 +77,10 @@ pub data Span { from: Int, to: Int }
 pub fn Span.has(self, position: Int) -> Bool { @from <= position < @to }
 pub fn Span.size(self) -> Int { @to - @from }
 pub fn Span.is_empty(self) -> Bool { @to <= @from }
+
+pub fn Span.shifted(self, distance: Int) -> Span {
+  Span { from: @from + distance, to: @to + distance }
+}
 
 // The positions that are in both. Its size is 0 if there are none.
 pub fn Span.common(self, other: Span) -> Span {
