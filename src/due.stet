@@ -115,6 +115,19 @@ pub fn tolerable_cells(map: Mosaic, rescans: Rescans, tolerance: Int) -> Mask {
   mask
 }
 
+// Whether there's due metal in a rectangle that doesn't cross the top.
+pub fn is_any_in(bands: [Band], along: Span, around: Span) -> Bool {
+  if along.is_empty() or around.is_empty() { return false }
+  first = bands.partition_point(band => band.along.to <= along.from)
+  for band in bands[first..] {
+    if band.along.from >= along.to { break }
+    next = band.pieces.partition_point(piece => piece.around.to <= around.from)
+    if band.pieces.get(next) is some(piece) and piece.around.from < around.to { return true }
+  }
+
+  false
+}
+
 // The scope's metal, in square millimeters.
 pub data Tally { confirmed: Int, due: Int, tolerated: Int }
 

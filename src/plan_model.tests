@@ -4,8 +4,9 @@ import ./due { Tally }
 import ./extent { Extent }
 import ./findings { Patch }
 import ./model { Square, Wall }
+import ./plan { Job, Plan }
 import ./request { Request }
-import ./scan { Span }
+import ./scan { Scan, Spacing, Span }
 
 // A square that's due. `patches` are the positions of the open ones that it's near.
 pub data Due { square: Square, patches: List<Int>, lost_by: Int? }
@@ -84,5 +85,43 @@ pub fn box_of(wall: Wall, request: Request, block: [Due]) -> Extent {
     around_from: first.around,
     width: (last.around - first.around).floor_mod(wall.circumference) + 1,
     area: block.size,
+  }
+}
+
+pub fn plan_for(scans: [Scan], limit: Int, request: Request) -> Plan {
+  wall = Wall(scans)
+  (found, patches) = (verdicts(wall, limit, request), wall.patches(limit))
+  jobs = by_block(wall, request, found.due).map(block => {
+    near = Set.of(block.flat_map(due => due.patches)).keys().sorted()
+    named = near.flat_map(at => patches[at].scans.map(scan => Int(scan)))
+      + block.filter_map(due => due.lost_by)
+    chosen = named.sorted_by(scan => (wall.sizes[scan], scan)).first()
+      else (wall.sizes.find_where(size => wall.sizes.all(other => other <= size))
+        else panic("one is largest"))
+    Job {
+      extent: box_of(wall, request, block),
+      spacing: spacing_of(scans[chosen]),
+      patches: near.map(at => Size(at)),
+    }
+  })
+
+  // Each sort keeps the order of its ties, so the last one matters most.
+  ordered = jobs
+    .sorted_by(job => job.extent.around_from)
+    .sorted_by(job => job.extent.along.from)
+    .sorted_by(job => -job.extent.area)
+  with_patches = ordered.filter(job => job.patches.size > 0).sorted_by(job => job.patches[0])
+  Plan {
+    scope: request.scope,
+    tally: found.tally,
+    jobs: with_patches + ordered.filter(job => job.patches.size == 0),
+  }
+}
+
+fn spacing_of(source: Scan) -> Spacing {
+  if source.lines.direction is :downstream | :upstream {
+    Spacing { along: source.lines.spacing, around: source.samples.spacing }
+  } else {
+    Spacing { along: source.samples.spacing, around: source.lines.spacing }
   }
 }

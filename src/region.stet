@@ -5,6 +5,10 @@ import ./scan { Length, Span }
 // It runs clockwise for `width` from `around_from`, which may take it over the top.
 pub data Region { along: Span, around_from: Int, width: Int }
 
+pub fn box(extent: Extent) -> Region {
+  Region { along: extent.along, around_from: extent.around_from, width: extent.width }
+}
+
 // The box around a patch, grown by `margin` on every side.
 pub fn around_patch(patch: Extent, margin: Int, turn: Length) -> Region {
   Region {
