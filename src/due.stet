@@ -27,7 +27,9 @@ pub fn find(map: Mosaic, scope: Region, zones: [Region], tolerable: Mask) -> Lis
 
     present.retain(zone => along.from < zone.along.to)
     near = union(present.flat_map(zone => zone.arcs(turn)))
-    wanted = if scope.along.has(along.from) { union(near + scope.arcs(turn)) } else { near }
+    var arcs = copy near
+    if scope.along.has(along.from) { arcs.extend(scope.arcs(turn)) }
+    wanted = union(arcs)
     pieces = if map.grid.along.cell_at(along.from) is some(row) {
       due_in_ring(map, row, tolerable, near, wanted)
     } else {

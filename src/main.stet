@@ -1,12 +1,15 @@
 // The command. Only this module reads or writes files.
 import cli
 import io
+import ./blocks
 import ./findings { Limit }
 import ./layout
 import ./map_file
 import ./mosaic { Mosaic }
+import ./plan { Plan }
 import ./report
-import ./scan { Scan }
+import ./request { Margin, Reach, Request, Scope, Tolerance }
+import ./scan { Scan, Spacing }
 import ./scan_file
 
 // A run writes no file but the map, and writes that only after every scan has been accepted.
@@ -19,20 +22,34 @@ data Options {
   scans: ScanFiles,
   thin_below: Limit,  // a wall under this many millimeters is thin
   map: cli.File,      // where to write the combined map, as CSV
+  plan: Reach?,       // plan the next scans, for a scanner that reaches this far along and around
+  // the metal to plan for, along and then clockwise around (default: all of the map)
+  scope: Scope?,
+  margin: Margin?,       // how far around an open patch to scan (default: 25)
+  tolerate: Tolerance?,  // leave an area of lost contact that's no larger than this (default: 0)
 }
+  where plan is not none or (scope is none and margin is none and tolerate is none),
+    "--scope, --margin and --tolerate need --plan"
 
 Options is cli.Cli {
-  scans as "SCAN", thin_below as "--thin-below MM", map as "--map FILE"
+  scans as "SCAN",
+  thin_below as "--thin-below MM",
+  map as "--map FILE",
+  plan as "--plan LENGTHxWIDTH",
+  scope as "--scope FROM:TO[,FROM:TO]",
+  margin as "--margin MM",
+  tolerate as "--tolerate MM2"
 }
 
 type ScanFiles = List<cli.File> where it.size > 0, "name at least one scan"
 
 // Each case holds the message for the user.
-type Failure = bad_scan(LogLine) | unusable_file(LogLine) | output_lost(LogLine)
+type Failure = bad_scan(LogLine) | unusable_file(LogLine) | no_plan(LogLine) | output_lost(LogLine)
 
 table exit_code(failure: Failure) -> u8 {
   :bad_scan(_)      => 1
   :unusable_file(_) => 2
+  :no_plan(_)       => 2
   :output_lost(_)   => 3
 }
 
@@ -132,6 +149,24 @@ fn save_map(path: Path, map: Mosaic, names: [Text]) {
   }
 }
 
+// Returns none if no plan was asked for.
+fn make_plan(options: Options, map: Mosaic, spacings: [Spacing]) -> Plan? {
+  reach = try options.plan
+  turn = map.grid.circumference
+  scope = (options.scope else request.all_of(map.grid.along.whole())).region(turn)
+    else fail Failure.no_plan(
+      "--scope needs a FROM from 0 to {turn - 1} around this pipe, and a different TO from 1 to {turn}"
+    )
+
+  margin = options.margin?.millimeters else request.default_margin
+  asked = Request { reach, scope, margin, tolerance: options.tolerate?.area else 0 }
+  plan.make(map, options.thin_below, spacings, asked) catch _ {
+    fail Failure.no_plan(
+      "the plan has over {blocks.most_jobs} jobs, so give a larger reach or a smaller scope"
+    )
+  }
+}
+
 fn run(options: Options) {
   // The map is made of all the scans that were named, and gives each its own name.
   claim before save_map(path, saved, names) {
@@ -147,13 +182,27 @@ fn run(options: Options) {
   }
 
   claim if succeeds {
-    any report.text(_, _, _) returned text { io.printed() == text.bytes }
+    any report.text(_, _, _) returned text {
+      if options.plan is none {
+        io.printed() == text.bytes
+      } else {
+        any report.plan_text(_, _) returned added { io.printed() == text.bytes + added.bytes }
+      }
+    }
   }
 
-  map = Mosaic(read_scans(options.scans))
+  (map, spacings) = {
+    scans = read_scans(options.scans)
+    (Mosaic(scans), scans.map(source => source.spacing()))
+  }
+
+  next_shift = make_plan(options, map, spacings)
   names: List<Text> = options.scans.map(file => copy file.text())
   save_map(options.map.path(), map, names)
-  io.with_stdout(add => add(report.text(map, options.thin_below, names))) catch e {
+  io.with_stdout(add => {
+    add(report.text(map, options.thin_below, names))
+    if next_shift is some(jobs) { add(report.plan_text(jobs, map.grid.circumference)) }
+  }) catch e {
     fail Failure.output_lost("the report is incomplete: {e}")
   }
 }
@@ -162,7 +211,7 @@ fn main() -> u8 {
   options = cli.read<Options>("mosaic") catch e { return cli.report(e) }
   run(options) catch failure {
     message = match failure {
-      :bad_scan(line) | :unusable_file(line) | :output_lost(line) => line
+      :bad_scan(line) | :unusable_file(line) | :no_plan(line) | :output_lost(line) => line
     }
 
     return io.report(exit_code(failure), "mosaic: {message}")

@@ -4,7 +4,7 @@ import server/scenarios {
   write_file,
 }
 import ./helpers { columns, drawn, encode, travel }
-import ./scan { Length, Reading, Scan }
+import ./scan { Count, Length, Reading, Scan, Thickness }
 
 // Runs a test's commands on a machine with two scans, which overlap just past the top of the pipe.
 fn with_tool(scene: fn()) {
@@ -287,5 +287,251 @@ test "an earlier map is replaced, and so is an empty file" with scenarios {
     write_file("map.csv", "")
     expect rows_for("coarse.pws").is_empty()
     expect map_has("0,30,0,30,valid,12.70,coarse.pws,1,1")
+  })
+}
+
+// A scan of a 12.80 mm wall. `others` are the readings that differ, each after its position.
+fn sound(
+  circumference: Length,
+  origin: (i32, u16),
+  spacing: (Length, Length),
+  counts: (Count, Count),
+  others: [(Size, Thickness)],
+) -> List<u8> {
+  var readings = List.filled(counts.0 * counts.1, Reading.valid(1280))
+  for (at, thickness) in others { readings[at] = :valid(thickness) }
+  encode(Scan {
+    circumference,
+    origin_along: origin.0,
+    origin_around: origin.1,
+    samples: travel(:clockwise, spacing.1, counts.1),
+    lines: travel(:downstream, spacing.0, counts.0),
+    readings,
+  })
+}
+
+// Returns what's printed with a plan, which has to leave the map and the report as they were.
+fn with_plan(options: Str, names: Str) -> Text {
+  plain = run_command("--thin-below 8 --map plain.csv {names}")
+  outcome = run_command("--thin-below 8 --map map.csv {options} {names}")
+  expect plain.exit_code == 0 and outcome.exit_code == 0 and outcome.stderr == ""
+  expect outcome.stdout.starts_with(plain.stdout + "\nScope: ")
+  expect read_file("map.csv") is some(map) and read_file("plain.csv") == map
+  outcome.stdout
+}
+
+test "a plan covers what wasn't scanned in the scope, even past the map" with scenarios {
+  with_tool(() => {
+    write_file("a.pws", sound(120, (0, 40), (10, 10), (4, 4), [(1, 1281)]))
+    write_file("b.pws", sound(120, (50, 40), (20, 10), (2, 4), [(1, 1297)]))
+    expect with_plan("--plan 50x40 --scope 0:110,40:80", "a.pws b.pws") == """
+      Joined 2 scans of a pipe 120 mm around, from 0 to 90 mm along.
+      Lengths are in mm and areas in mm2. Around runs clockwise from the top.
+
+      Patches thinner than 8.00 mm: 0
+
+      Areas that need another scan: 1
+      Rescan  Reason       Along    Around       Length  Width  Area  Scans
+      R1      not scanned  0 to 90  all the way      90    120  7600
+
+      Scope: 0 to 110 along, 40 to 80 around.
+      In scope: 3200 confirmed, 1200 due, 0 tolerated.
+      Jobs: 3
+      Job  Along       Around    Length  Width  Due  Spacing  Patches
+      J1   40 to 50    40 to 80      10     40  400  20x10    none
+      J2   90 to 100   40 to 80      10     40  400  20x10    none
+      J3   100 to 110  40 to 80      10     40  400  20x10    none
+
+      """
+  })
+}
+
+test "an open patch at the map's end is followed past it, and a closed one is left" with scenarios {
+  with_tool(() => {
+    others: List<(Size, Thickness)> = [(0, 1281), (1, 1282), (8, 256), (18, 512), (23, 512)]
+    write_file("ring.pws", sound(60, (0, 0), (10, 10), (4, 6), others))
+    expect with_plan("--plan 100x40 --margin 5", "ring.pws") == """
+      Joined 1 scan of a pipe 60 mm around, from 0 to 40 mm along.
+      Lengths are in mm and areas in mm2. Around runs clockwise from the top.
+
+      Patches thinner than 8.00 mm: 2
+      Patch  Thinnest  At      Along     Around             Length  Width  Area  Edge    Scans
+      P1         2.56  10, 20  10 to 20  20 to 30               10     10   100  closed  ring.pws
+      P2         5.12  30, 0   30 to 40  50 over top to 10      10     20   200  open    ring.pws
+      An open patch touches metal that wasn't measured, so it may be larger.
+
+      Areas that need another scan: 0
+
+      Scope: 0 to 40 along, all the way around.
+      In scope: 2400 confirmed, 0 due, 0 tolerated.
+      Jobs: 2
+      Job  Along     Around    Length  Width  Due  Spacing  Patches
+      J1   40 to 45  0 to 15        5     15   75  10x10    P2
+      J2   40 to 45  45 to 60       5     15   75  10x10    P2
+
+      """
+  })
+}
+
+test "a scope and its jobs may cross the top" with scenarios {
+  with_tool(() => {
+    write_file("wide.pws", sound(120, (0, 100), (20, 10), (3, 4), [(1, 1282), (9, 768)]))
+    write_file("pit.pws", sound(120, (20, 10), (5, 4), (2, 3), [(1, 1305), (5, 512)]))
+    expect with_plan("--plan 40x50 --scope -20:60,100:20 --margin 6", "wide.pws pit.pws") == """
+      Joined 2 scans of a pipe 120 mm around, from 0 to 60 mm along.
+      Lengths are in mm and areas in mm2. Around runs clockwise from the top.
+
+      Patches thinner than 8.00 mm: 2
+      Patch  Thinnest  At       Along     Around      Length  Width  Area  Edge  Scans
+      P1         5.12  25, 18   25 to 30  18 to 22         5      4    20  open  pit.pws
+      P2         7.68  40, 110  40 to 60  110 to 120      20     10   200  open  wide.pws
+      An open patch touches metal that wasn't measured, so it may be larger.
+
+      Areas that need another scan: 1
+      Rescan  Reason       Along    Around     Length  Width  Area  Scans
+      R1      not scanned  0 to 60  20 to 100      60     80  4780
+
+      Scope: -20 to 60 along, 100 over top to 20 around.
+      In scope: 2400 confirmed, 800 due, 0 tolerated.
+      Jobs: 3
+      Job  Along      Around              Length  Width  Due  Spacing  Patches
+      J1   -20 to 20  100 over top to 28      40     48  808  5x4      P1
+      J2   20 to 36   20 to 28                16      8  108  5x4      P1
+      J3   60 to 66   104 over top to 6        6     22  132  20x10    P2
+
+      """
+  })
+}
+
+fn sound_ring() -> List<u8> { sound(60, (0, 0), (30, 30), (3, 2), [(1, 1305)]) }
+
+test "a scope may be far longer than the map" with scenarios {
+  with_tool(() => {
+    write_file("ring.pws", sound_ring())
+    expect with_plan("--plan 999999999x100 --scope -900000000:900000000", "ring.pws") == """
+      Joined 1 scan of a pipe 60 mm around, from 0 to 90 mm along.
+      Lengths are in mm and areas in mm2. Around runs clockwise from the top.
+
+      Patches thinner than 8.00 mm: 0
+
+      Areas that need another scan: 0
+
+      Scope: -900000000 to 900000000 along, all the way around.
+      In scope: 5400 confirmed, 107999994600 due, 0 tolerated.
+      Jobs: 2
+      Job  Along                   Around          Length  Width          Due  Spacing  Patches
+      J1   -900000000 to 99999999  all the way  999999999     60  59999994540  30x30    none
+      J2   99999999 to 900000000   all the way  800000001     60  48000000060  30x30    none
+
+      """
+  })
+}
+
+test "a plan that's refused says why, prints no report and changes no file" with scenarios {
+  (options, reason) = each(
+    ("--plan 1x1 --scope 0:999999999", "jobs"),
+    ("--plan 50x40 --scope 0:90,10:61", "--scope"),
+    ("--plan 50x40 --scope 90:0", "--scope"),
+    ("--plan 50x0", "--plan"),
+    ("--plan 50x40 --margin 0", "--margin"),
+    ("--plan 50x40 --tolerate -1", "--tolerate"),
+    ("--scope 0:90", "need --plan"),
+    ("--margin 25", "need --plan"),
+    ("--tolerate 0", "need --plan"),
+  )
+
+  with_tool(() => {
+    write_file("ring.pws", sound_ring())
+    write_file("earlier.csv", "along_from_mm,earlier")
+    for map in ["map.csv", "earlier.csv"] {
+      outcome = run_command("--thin-below 8 --map {map} {options} ring.pws")
+      expect outcome.exit_code == 2 and outcome.stdout == "" and outcome.stderr.contains(reason)
+    }
+
+    expect read_file("map.csv") is none and read_file("earlier.csv") == "along_from_mm,earlier"
+  })
+}
+
+// The plan's lines, with a | between columns.
+fn plan_lines(options: Str, names: Str) -> List<Text> {
+  (_, some(section)) = with_plan(options, names).cut_text("\n\nScope: ") else panic("it has a plan")
+  section.lines().map(line => columns(line))
+}
+
+const job_headings = "Job|Along|Around|Length|Width|Due|Spacing|Patches"
+
+test "the margin is 25 mm, and nothing is tolerated, unless they're given" with scenarios {
+  with_tool(() => {
+    write_file("a.pws", encode(drawn(["4999x9"], spacing: 1, circumference: 6)))
+    write_file("b.pws", encode(drawn(["9999x9"], along: 50, spacing: 1, circumference: 6)))
+    expect plan_lines("--plan 50x6 --scope 50:51", "a.pws b.pws")[1..] == [
+      "In scope: 5 confirmed, 1 due, 0 tolerated.",
+      "Jobs: 3",
+      job_headings,
+      "J1|0 to 26|all the way|26|6|151|1x1|P1",
+      "J2|-25 to 0|all the way|25|6|150|1x1|P1",
+      "J3|50 to 51|4 to 5|1|1|1|1x1|none",
+    ]
+  })
+}
+
+// The screening with a fourth line, where the probe lifted.
+fn longer_screening() -> Scan {
+  var readings = List.filled(8, Reading.valid(1270))
+  readings[7] = :lost(:probe_lifted)
+  Scan { ..drawn(["99", "99", "99", "99"], spacing: 30), readings }
+}
+
+fn tolerating(area: Int, names: Str) -> List<Text> {
+  plan_lines("--plan 60x60 --margin 4 --tolerate {area}", names)
+}
+
+const whole_scope = "0 to 120 along, all the way around."
+const beside_the_pit = "J1|40 to 50|30 to 34|10|4|40|10x10|P1"
+
+const pit_only: List<Text> = [
+  whole_scope,
+  "In scope: 6200 confirmed, 40 due, 960 tolerated.",
+  "Jobs: 1",
+  job_headings,
+  beside_the_pit,
+]
+
+test "lost contact is tolerated up to a size, except near an open patch" with scenarios {
+  with_pit(longer_screening(), () => {
+    (names, lifted) = ("coarse.pws fine.pws", "J2|90 to 120|30 to 60|30|30|900|30x30|none")
+    expect rows_for(names)
+      == [open_pit, "R1|{lost_middle}", "R2|lost contact|90 to 120|30 to 60|30|30|900|coarse.pws"]
+    expect tolerating(900, names) == pit_only
+    expect tolerating(899, names) == [
+      whole_scope,
+      "In scope: 6200 confirmed, 940 due, 60 tolerated.",
+      "Jobs: 2",
+      job_headings,
+      beside_the_pit,
+      lifted,
+    ]
+
+    expect tolerating(99, names) == [
+      whole_scope,
+      "In scope: 6200 confirmed, 1000 due, 0 tolerated.",
+      "Jobs: 2",
+      job_headings,
+      "J1|40 to 50|30 to 40|10|10|100|10x10|P1",
+      lifted,
+    ]
+  })
+}
+
+test "a job is done once a scan that's fine enough has closed its patch" with scenarios {
+  with_pit(longer_screening(), () => {
+    names = "coarse.pws fine.pws again.pws"
+    write_file("again.pws", encode(again(10, 10)))
+    expect rows_for(names)[0] == "P1|5.00|40, 20|40 to 50|20 to 30|10|10|100|closed|fine.pws"
+    expect tolerating(900, names)
+      == [whole_scope, "In scope: 6300 confirmed, 0 due, 900 tolerated.", "Jobs: 0"]
+
+    write_file("again.pws", encode(again(10, 11)))
+    expect tolerating(900, names) == pit_only
   })
 }

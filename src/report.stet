@@ -3,6 +3,7 @@ import unicode
 import ./extent { Extent }
 import ./findings { Gap, Limit, Patch, Rescans }
 import ./mosaic { Mosaic }
+import ./plan { Plan }
 import ./scan { millimeters }
 
 // `names` has a name for each scan.
@@ -83,6 +84,32 @@ fn add_gaps(
     if not gap.scans.is_empty() { row.push(scan_names(gap.scans, names)) }
     rows.push(row)
   }
+}
+
+// This follows the report, so it begins with a blank line.
+pub fn plan_text(plan: Plan, circumference: Int) -> Text {
+  Plan { scope, tally, jobs } = plan
+  arc = arc_text(scope.around_from, scope.width, circumference)
+  var section = "\nScope: {scope.along.from} to {scope.along.to} along, {arc} around.\n"
+  section += "In scope: {tally.confirmed} confirmed, {tally.due} due, {tally.tolerated} tolerated.\n"
+  section += "Jobs: {jobs.size}\n"
+  if jobs.is_empty() { return section }
+
+  var rows: List<List<Text>> = [
+    ["Job", "Along", "Around", "Length", "Width", "Due", "Spacing", "Patches"],
+  ]
+  for at, job in jobs {
+    var row: List<Text> = ["J{at + 1}"]
+    row += extent_cells(job.extent, circumference)
+    row += ["{job.spacing.along}x{job.spacing.around}", patch_names(job.patches)]
+    rows.push(row)
+  }
+
+  section + unicode.format_table(rows, [:left] + extent_alignments)
+}
+
+fn patch_names(patches: [Size]) -> Text {
+  if patches.is_empty() { "none" } else { patches.map(at => "P{at + 1}").join(", ") }
 }
 
 const extent_headings: List<Text> = ["Along", "Around", "Length", "Width", "Area"]

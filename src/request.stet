@@ -75,6 +75,11 @@ pub Scope is FromText {
   }
 }
 
+// The whole ring, for a length of pipe.
+pub fn all_of(stretch: Span) -> Scope {
+  Scope { along: Ends { from: stretch.from, to: stretch.to }, around: none }
+}
+
 // Returns none if the arc doesn't fit the pipe.
 pub fn Scope.region(self, circumference: Length) -> Region? {
   Ends { from, to } = (@around else Ends { from: 0, to: circumference })
