@@ -36,10 +36,21 @@ pub fn find(map: Mosaic, scope: Region, zones: [Region], tolerable: Mask) -> Lis
       wanted.map(around => Piece { around, lost_by: none })
     }
 
-    if not pieces.is_empty() { bands.push(Band { along, pieces }) }
+    if not pieces.is_empty() { add_band(edit bands, Band { along, pieces }) }
   }
 
   bands
+}
+
+// The ends of many zones can cut one ring into many bands, so neighbors that are alike are joined.
+fn add_band(edit bands: List<Band>, take band: Band) {
+  if edit bands.last() is some(last)
+      and last.along.to == band.along.from
+      and last.pieces == band.pieces {
+    last.along.to = band.along.to
+  } else {
+    bands.push(band)
+  }
 }
 
 // Cuts the pipe wherever a ring, the scope or a zone begins or ends.

@@ -45,6 +45,12 @@ test "metal near an open patch is due across the top, past the map and outside t
   ]
 }
 
+test "rings that are due alike share a band, and so do their cells a piece" {
+  scope = Region { along: span(0, 30), around_from: 0, width: 60 }
+  expect due_on(Mosaic([drawn(["9xx999", "9xx999", "9xx999"])]), scope, 1, 0)
+    == [Band { along: span(0, 30), pieces: [Piece { around: span(10, 30), lost_by: 0 }] }]
+}
+
 fn expect_the_models(scans: [Scan], seed: u64) {
   (map, request) = (Mosaic(scans), drawn_request(seed, scans[0].circumference))
   bands = due_on(map, request.scope, request.margin, request.tolerance)
