@@ -1,6 +1,10 @@
-import ./helpers { Survey, Zoom, columns, drawn, pitted }
+import ./helpers { AroundZoom, Shift, Survey, Zoom, columns, drawn, drawn_request, pitted }
 import ./model { Wall }
-import ./scan { Scan }
+import ./plan as planner
+import ./plan_model
+import ./region { Region }
+import ./request { Reach, Request }
+import ./scan { Scan, Span }
 
 test "an arc says when it goes over the top" {
   expect arc_text(40, 20, 60) == "40 to 60"
@@ -95,16 +99,19 @@ fn hundredths(count: Int) -> Text { "{count / 100}.{(count % 100).zero_pad(2)}" 
 fn box(size: Extent, zoom: Zoom, circumference: Int) -> Text {
   (from, to) = (zoom.position(size.along.from), zoom.position(size.along.to))
   (around_from, width) = (size.around_from * zoom.around, size.width * zoom.around)
-  end = (around_from + width - 1) % circumference + 1
-  around = if width == circumference {
-    "all the way"
-  } else if end > around_from {
-    "{around_from} to {end}"
-  } else {
-    "{around_from} over top to {end}"
-  }
-
+  around = arc_words(around_from, width, circumference)
   "{from} to {to}|{around}|{to - from}|{width}|{size.area * zoom.along * zoom.around}"
+}
+
+fn arc_words(from: Int, width: Int, circumference: Int) -> Text {
+  end = (from + width - 1) % circumference + 1
+  if width == circumference {
+    "all the way"
+  } else if end > from {
+    "{from} to {end}"
+  } else {
+    "{from} over top to {end}"
+  }
 }
 
 fn sources(scans: [u32]) -> Text {
@@ -141,4 +148,65 @@ test "a long report leaves nothing out" {
   expect report == expected(Wall(scans), 500, 1)
   expect report.has("P120|4.00|238, 1|238 to 239|1 to 2|1|1|1|closed|scan0")
   expect report.has("R120|lost contact|238 to 239|4 to 5|1|1|1|scan0")
+}
+
+// A margin is the same both ways, so these zooms have to be too.
+fn zoomed(small: Request, zoom: Zoom) -> Request {
+  (scope, factor) = (small.scope, zoom.around)
+  Request {
+    reach: Reach { length: small.reach.length * factor, width: small.reach.width * factor },
+    scope: Region {
+      along: Span { from: zoom.position(scope.along.from), to: zoom.position(scope.along.to) },
+      around_from: scope.around_from * factor,
+      width: scope.width * factor,
+    },
+    margin: small.margin * factor,
+    tolerance: small.tolerance * factor * factor,
+  }
+}
+
+// The lines of a zoomed plan, from the model's small one and with none of the report's code.
+fn expected_plan(small: Plan, request: Request, zoom: Zoom, circumference: Int) -> List<Text> {
+  (scope, tally, factor) = (request.scope, small.tally, zoom.around)
+  square = factor * factor
+  var lines: List<Text> = [
+    "",
+    "Scope: {scope.along.from} to {scope.along.to} along, "
+      + "{arc_words(scope.around_from, scope.width, circumference)} around.",
+    "In scope: {tally.confirmed * square} confirmed, {tally.due * square} due, "
+      + "{tally.tolerated * square} tolerated.",
+    "Jobs: {small.jobs.size}",
+  ]
+
+  if small.jobs.size > 0 {
+    lines.push("Job|Along|Around|Length|Width|Due|Spacing|Patches")
+  }
+
+  for at, job in small.jobs {
+    patches = job.patches.map(number => "P{number + 1}").join(", ")
+    lines.push(
+      "J{at + 1}|{box(job.extent, zoom, circumference)}|"
+        + "{job.spacing.along * factor}x{job.spacing.around * factor}|"
+        + if patches == "" { "none" } else { patches }
+    )
+  }
+
+  lines
+}
+
+test "a plan reads as the model's does, at any scale and distance from the datum" (
+  survey: Survey,
+  seed: u64,
+  factor: AroundZoom,
+  shift: Shift,
+) {
+  small = drawn_request(seed, survey.circumference)
+  modeled = plan_model.plan_for(survey.scans(), 500, small)
+  for zoom in [Zoom {}, Zoom { along: factor, around: factor, shift }] {
+    (scans, request) = (zoom.scans(survey.scans()), zoomed(small, zoom))
+    turn = scans[0].circumference
+    made = planner.make(Mosaic(scans), 5.00, scans.map(source => source.spacing()), request)
+    expect plan_text(made, turn).lines().map(line => columns(line))
+      == expected_plan(modeled, request, zoom, turn)
+  }
 }
