@@ -7,33 +7,71 @@ import ./region { Region }
 import ./scan { Length, Span }
 
 // Due metal in a band. `lost_by` is the scan whose lost reading counts there, if there is one.
-pub data Piece { around: Span, lost_by: u32? }
+pub data Piece { around: Span, lost_by: u32? } where around.from <= around.to
 
 // A length of pipe in which the same arcs are due throughout. They're in order from the top.
-pub data Band { along: Span, pieces: List<Piece> }
+pub data Band { along: Span, pieces: List<Piece> } where along.from < along.to
 
 // Returns the bands that have due metal, in order. `zones` are the places near open patches.
 pub fn find(map: Mosaic, scope: Region, zones: [Region], tolerable: Mask) -> List<Band> {
-  turn = map.grid.circumference
+  spec turn = map.grid.circumference
+  proved require scope.fits(turn), every zone in zones { zone.fits(turn) }
+  claim every along: Int {
+    every around: Int {
+      every lost_by: u32? {
+        in_bands(result, along, around, lost_by)
+          == is_due(map, scope, zones, tolerable, along, around, lost_by)
+      }
+    }
+  }
+
   axis = cut_along(map, scope, zones)
   waiting = zones.sorted_by(zone => zone.along.from)
   var bands = List<Band>(), present = List<Region>(), next = 0
   for at in 0..axis.cell_count() {
+    invariant 0 <= next <= waiting.size
+    invariant every zone in present { zones.has(zone) and zone.along.from <= axis.edges[at] }
+    invariant every zone in waiting[..next] {
+      if axis.edges[at] < zone.along.to { present.has(zone) }
+    }
+
+    invariant every along: Int {
+      every around: Int {
+        every lost_by: u32? {
+          in_bands(bands, along, around, lost_by)
+            == (along < axis.edges[at]
+              and is_due(map, scope, zones, tolerable, along, around, lost_by))
+        }
+      }
+    }
+
     along = axis.span(at)
     while next < waiting.size and waiting[next].along.from <= along.from {
+      invariant 0 <= next <= waiting.size
+      invariant every zone in present { zones.has(zone) and zone.along.from <= axis.edges[at] }
+      invariant every zone in waiting[..next] {
+        if axis.edges[at] < zone.along.to { present.has(zone) }
+      }
+
       present.push(waiting[next])
       next += 1
     }
 
     present.retain(zone => along.from < zone.along.to)
-    near = union(present.flat_map(zone => zone.arcs(turn)))
-    var arcs = copy near
-    if scope.along.has(along.from) { arcs.extend(scope.arcs(turn)) }
-    wanted = union(arcs)
-    pieces = if map.grid.along.cell_at(along.from) is some(row) {
-      due_in_ring(map, row, tolerable, near, wanted)
-    } else {
-      wanted.map(around => Piece { around, lost_by: none })
+    prove every zone: Region {
+      present.has(zone) == (zones.has(zone) and zone.along.has(along.from))
+    }
+
+    pieces = due_at(map, scope, present, tolerable, along.from)
+    prove every position in along.from..along.to {
+      every around: Int {
+        every lost_by: u32? {
+          in_pieces(pieces, around, lost_by)
+            == is_due(map, scope, zones, tolerable, position, around, lost_by)
+        }
+      }
+    } by {
+      no_band_is_split(map, scope, zones, present, tolerable, axis, at, position, around, lost_by)
     }
 
     if not pieces.is_empty() { add_band(edit bands, Band { along, pieces }) }
@@ -44,6 +82,16 @@ pub fn find(map: Mosaic, scope: Region, zones: [Region], tolerable: Mask) -> Lis
 
 // The ends of many zones can cut one ring into many bands, so neighbors that are alike are joined.
 fn add_band(edit bands: List<Band>, take band: Band) {
+  claim every along: Int {
+    every around: Int {
+      every lost_by: u32? {
+        in_bands(bands, along, around, lost_by)
+          == (in_bands(old bands, along, around, lost_by)
+            or ((old band).along.has(along) and in_pieces((old band).pieces, around, lost_by)))
+      }
+    }
+  }
+
   if edit bands.last() is some(last)
       and last.along.to == band.along.from
       and last.pieces == band.pieces {
@@ -55,15 +103,73 @@ fn add_band(edit bands: List<Band>, take band: Band) {
 
 // Cuts the pipe wherever a ring, the scope or a zone begins or ends.
 fn cut_along(map: Mosaic, scope: Region, zones: [Region]) -> Axis {
+  claim has_every_end(result.edges, map, scope, zones)
+
   var edges = map.grid.along.edges + [scope.along.from, scope.along.to]
-  for zone in zones { edges += [zone.along.from, zone.along.to] }
+  for at, zone in zones {
+    invariant has_every_end(edges, map, scope, zones[..at])
+
+    edges += [zone.along.from, zone.along.to]
+  }
+
   Axis(edges)
+}
+
+// What's due at one position along the pipe. `zones` are those that reach it.
+fn due_at(map: Mosaic, scope: Region, zones: [Region], tolerable: Mask, along: Int) -> List<Piece> {
+  proved require scope.fits(map.grid.circumference)
+  proved require every zone in zones { zone.fits(map.grid.circumference) and zone.along.has(along) }
+  claim every around: Int {
+    every lost_by: u32? {
+      in_pieces(result, around, lost_by)
+        == is_due(map, scope, zones, tolerable, along, around, lost_by)
+    }
+  }
+
+  turn = map.grid.circumference
+  near = union(arcs_of(zones, turn))
+  var arcs = copy near
+  if scope.along.has(along) { arcs.extend(scope.arcs(turn)) }
+  wanted = union(arcs)
+  prove every around: Int {
+    in_spans(near, around) == any zone in zones { zone.has(along, around, turn) }
+  }
+
+  prove every around: Int {
+    in_spans(wanted, around) == (in_spans(near, around) or scope.has(along, around, turn))
+  }
+
+  row = map.grid.along.cell_at(along)
+    else return wanted.map(around => Piece { around, lost_by: none })
+  due_in_ring(map, row, tolerable, near, wanted)
+}
+
+fn arcs_of(zones: [Region], turn: Length) -> List<Span> {
+  proved require every zone in zones { zone.fits(turn) }
+  claim every around: Int {
+    in_spans(result, around) == any zone in zones { zone.passes(around, turn) }
+  }
+
+  zones.flat_map(zone => zone.arcs(turn))
 }
 
 // The same positions, as spans that are in order and apart.
 fn union(spans: [Span]) -> List<Span> {
+  claim are_apart(result)
+  claim every position: Int { in_spans(result, position) == in_spans(spans, position) }
+
+  sorted = spans.sorted_by(span => span.from)
   var joined = List<Span>()
-  for span in spans.sorted_by(span => span.from) {
+  for at, span in sorted {
+    invariant are_apart(joined)
+    invariant every done in joined {
+      every later in sorted[at..] { done.from <= later.from }
+    }
+
+    invariant every position: Int {
+      in_spans(joined, position) == in_spans(sorted[..at], position)
+    }
+
     if span.is_empty() { continue }
     if edit joined.last() is some(last) and span.from <= last.to {
       last.to = max(last.to, span.to)
@@ -84,8 +190,25 @@ fn due_in_ring(
   near: [Span],
   wanted: [Span],
 ) -> List<Piece> {
+  proved require row < map.cells.size, are_apart(near), are_apart(wanted)
+  claim every around: Int {
+    every lost_by: u32? {
+      in_pieces(result, around, lost_by) == any column in 0..map.cells[row].size {
+        is_due_in(map, Place { row, column }, tolerable, near, wanted, around, lost_by)
+      }
+    }
+  }
+
   var pieces = List<Piece>()
   for column, cell in map.cells[row] {
+    invariant every around: Int {
+      every lost_by: u32? {
+        in_pieces(pieces, around, lost_by) == any done in 0..column {
+          is_due_in(map, Place { row, column: done }, tolerable, near, wanted, around, lost_by)
+        }
+      }
+    }
+
     if is_confirmed(cell) { continue }
     place = Place { row, column }
     due = if tolerable.has(place) { near } else { wanted }
@@ -98,15 +221,40 @@ fn due_in_ring(
 fn is_confirmed(cell: Entry?) -> Bool { cell?.finest.is_lost == false }
 
 fn add_overlaps(edit pieces: List<Piece>, cell: Span, due: [Span], lost_by: u32?) {
+  proved require are_apart(due)
+  claim every around: Int {
+    every scan: u32? {
+      in_pieces(pieces, around, scan)
+        == (in_pieces(old pieces, around, scan)
+          or (scan == lost_by and cell.has(around) and in_spans(due, around)))
+    }
+  }
+
   first = due.partition_point(span => span.to <= cell.from)
-  for span in due[first..] {
-    if span.from >= cell.to { break }
-    add_piece(edit pieces, Piece { around: span.common(cell), lost_by })
+  for at in first..due.size {
+    invariant every around: Int {
+      every scan: u32? {
+        in_pieces(pieces, around, scan)
+          == (in_pieces(old pieces, around, scan)
+            or (scan == lost_by and cell.has(around) and in_spans(due[..at], around)))
+      }
+    }
+
+    if due[at].from >= cell.to { break }
+    add_piece(edit pieces, Piece { around: due[at].common(cell), lost_by })
   }
 }
 
 // Neighbors share a piece, or a wall that's all lost would need one for every cell.
 fn add_piece(edit pieces: List<Piece>, piece: Piece) {
+  claim every around: Int {
+    every lost_by: u32? {
+      in_pieces(pieces, around, lost_by)
+        == (in_pieces(old pieces, around, lost_by)
+          or (lost_by == piece.lost_by and piece.around.has(around)))
+    }
+  }
+
   if edit pieces.last() is some(last)
       and last.around.to == piece.around.from
       and last.lost_by == piece.lost_by {
@@ -118,11 +266,20 @@ fn add_piece(edit pieces: List<Piece>, piece: Piece) {
 
 // The cells of the lost-contact areas that are no larger than `tolerance`.
 pub fn tolerable_cells(map: Mosaic, rescans: Rescans, tolerance: Int) -> Mask {
+  claim every place: Place {
+    result.has(place)
+      == any gap in rescans.lost_contact { gap.extent.area <= tolerance and gap.cells.has(place) }
+  }
+
   var mask = Mask { rows: map.cells.map(row => List.filled(row.size, false)) }
-  for gap in rescans.lost_contact {
-    if gap.extent.area <= tolerance {
-      for place in gap.cells { mask.rows[place.row][place.column] = true }
+  for at, gap in rescans.lost_contact {
+    invariant every place: Place {
+      mask.has(place) == any done in rescans.lost_contact[..at] {
+        done.extent.area <= tolerance and done.cells.has(place)
+      }
     }
+
+    if gap.extent.area <= tolerance { mask.add_all(gap.cells) }
   }
 
   mask
@@ -157,4 +314,101 @@ pub fn tally(map: Mosaic, scope: Region, bands: [Band]) -> Tally {
 
   due = bands.sum(band => band.pieces.sum(piece => scope.area_in(band.along, piece.around, turn)))
   Tally { confirmed, due, tolerated: scope.along.size() * scope.width - confirmed - due }
+}
+
+// The square millimeter at (along, around) is due, and `lost_by` is the scan whose lost reading
+// counts there.
+pub spec fn is_due(
+  map: Mosaic,
+  scope: Region,
+  zones: [Region],
+  tolerable: Mask,
+  along: Int,
+  around: Int,
+  lost_by: u32?,
+) -> Bool {
+  (turn, entry) = (map.grid.circumference, map.entry_at(along, around))
+  is_tolerable = map.grid.place_at(along, around) is some(place) and tolerable.has(place)
+  entry?.finest.is_lost != false
+    and entry?.finest.scan == lost_by
+    and ((any zone in zones { zone.has(along, around, turn) })
+      or (scope.has(along, around, turn) and not is_tolerable))
+}
+
+spec fn is_due_in(
+  map: Mosaic,
+  place: Place,
+  tolerable: Mask,
+  near: [Span],
+  wanted: [Span],
+  around: Int,
+  lost_by: u32?,
+) -> Bool {
+  map.grid.has(place)
+    and map.grid.rings[place.row].edges[place.column]
+      <= around
+      < map.grid.rings[place.row].edges[place.column + 1]
+    and map.cells[place.row][place.column]?.finest.is_lost != false
+    and map.cells[place.row][place.column]?.finest.scan == lost_by
+    and if tolerable.has(place) { in_spans(near, around) } else { in_spans(wanted, around) }
+}
+
+pub spec fn in_bands(bands: [Band], along: Int, around: Int, lost_by: u32?) -> Bool {
+  any band in bands {
+    band.along.from <= along < band.along.to and in_pieces(band.pieces, around, lost_by)
+  }
+}
+
+pub spec fn in_pieces(pieces: [Piece], around: Int, lost_by: u32?) -> Bool {
+  any piece in pieces {
+    piece.around.from <= around < piece.around.to and piece.lost_by == lost_by
+  }
+}
+
+spec fn in_spans(spans: [Span], position: Int) -> Bool {
+  any span in spans { span.from <= position < span.to }
+}
+
+spec fn are_apart(spans: [Span]) -> Bool {
+  every i in 0..spans.size {
+    spans[i].from < spans[i].to and every j in 0..i { spans[j].to < spans[i].from }
+  }
+}
+
+spec fn has_every_end(edges: [Int], map: Mosaic, scope: Region, zones: [Region]) -> Bool {
+  (every edge in map.grid.along.edges { edges.has(edge) })
+    and edges.has(scope.along.from)
+    and edges.has(scope.along.to)
+    and every zone in zones { edges.has(zone.along.from) and edges.has(zone.along.to) }
+}
+
+// What's due at the start of a band is due all through it.
+proof fn no_band_is_split(
+  map: Mosaic,
+  scope: Region,
+  zones: [Region],
+  present: [Region],
+  tolerable: Mask,
+  axis: Axis,
+  at: Size,
+  along: Int,
+  around: Int,
+  lost_by: u32?,
+) {
+  require has_every_end(axis.edges, map, scope, zones), at + 1 < axis.edges.size
+  require axis.edges[at] <= along < axis.edges[at + 1]
+  require every zone: Region {
+    present.has(zone) == (zones.has(zone) and zone.along.has(axis.edges[at]))
+  }
+
+  claim is_due(map, scope, present, tolerable, axis.edges[at], around, lost_by)
+    == is_due(map, scope, zones, tolerable, along, around, lost_by)
+
+  prove every edge in axis.edges { (edge <= along) == (edge <= axis.edges[at]) }
+  prove every edge in map.grid.along.edges { (edge <= along) == (edge <= axis.edges[at]) }
+  prove every place: Place {
+    map.grid.holds(place, along, around) == map.grid.holds(place, axis.edges[at], around)
+  }
+
+  prove map.grid.place_at(along, around) == map.grid.place_at(axis.edges[at], around)
 }

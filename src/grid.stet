@@ -25,6 +25,11 @@ pub fn Axis.whole(self) -> Span { Span { from: @edges[0], to: @edges[@cell_count
 
 // The cell that a position is in, unless it's past either end.
 pub fn Axis.cell_at(self, position: Int) -> Size? {
+  claim (result is none) == (position < @edges[0] or @edges[@edges.size - 1] <= position)
+  claim if result is some(cell) {
+    cell + 1 < @edges.size and @edges[cell] <= position < @edges[cell + 1]
+  }
+
   if @whole().has(position) { @edges.partition_point(edge => edge <= position) - 1 } else { none }
 }
 
@@ -196,6 +201,25 @@ pub fn Grid.surroundings(self, place: Place) -> List<Place> {
 
 pub spec fn Grid.has(self, place: Place) -> Bool {
   0 <= place.row < @rings.size and 0 <= place.column < @rings[place.row].edges.size - 1
+}
+
+// The cell that holds the square millimeter whose lower corner is at (along, around).
+pub spec fn Grid.place_at(self, along: Int, around: Int) -> Place? {
+  opaque
+
+  claim if result is some(place) { @holds(place, along, around) }
+  claim every place: Place {
+    if @holds(place, along, around) { result == place }
+  }
+
+  row = try @along.cell_at(along)
+  Place { row, column: try @rings[row].cell_at(around) }
+}
+
+pub spec fn Grid.holds(self, place: Place, along: Int, around: Int) -> Bool {
+  @has(place)
+    and @along.edges[place.row] <= along < @along.edges[place.row + 1]
+    and @rings[place.row].edges[place.column] <= around < @rings[place.row].edges[place.column + 1]
 }
 
 // Cells touch at a side or at a corner, which may be at the top of the pipe.

@@ -17,6 +17,18 @@ fn Mask.remove(edit self, place: Place) {
   @rows[place.row][place.column] = false
 }
 
+pub fn Mask.add_all(edit self, places: [Place]) {
+  claim every place: Place { @has(place) == ((old self).has(place) or places.has(place)) }
+
+  for at, place in places {
+    invariant every other: Place {
+      @has(other) == ((old self).has(other) or places[..at].has(other))
+    }
+
+    @rows[place.row][place.column] = true
+  }
+}
+
 pub spec fn Mask.is_on(self, grid: Grid) -> Bool {
   every place: Place {
     if @has(place) { grid.has(place) }

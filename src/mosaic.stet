@@ -148,6 +148,13 @@ spec fn is_merged(row: [Entry?], earlier: [Entry?], ring: Axis, arc: Arc, entry:
   }
 }
 
+// What the map holds at a position. It's none where nothing was scanned, which includes past its
+// ends.
+pub spec fn Mosaic.entry_at(self, along: Int, around: Int) -> Entry? {
+  place = try @grid.place_at(along, around)
+  @cells[place.row][place.column]
+}
+
 // The cell isn't blank. If the reading is valid, the cell has a valid one that's no thicker.
 pub spec fn is_as_thin(cell: Entry?, reading: Reading) -> Bool {
   cell is some(entry)

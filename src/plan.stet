@@ -2,10 +2,10 @@
 import ./blocks { Share }
 import ./due { Band, Tally }
 import ./extent { Extent }
-import ./findings { Limit, Patch }
+import ./findings { Limit, Patch, Rescans }
 import ./mosaic { Mosaic }
 import ./region { Region }
-import ./request { Request }
+import ./request { Positive, Request }
 import ./scan { Length, Spacing }
 
 // The extent's area is that of the due metal. `patches` are positions in the report's list.
@@ -16,11 +16,11 @@ pub data Plan { scope: Region, tally: Tally, jobs: List<Job> }
 
 // `spacings` has one for each scan.
 pub fn make(map: Mosaic, limit: Limit, spacings: [Spacing], request: Request) -> Plan {
+  proved require request.scope.fits(map.grid.circumference)
+
   (scope, turn) = (request.scope, map.grid.circumference)
-  tolerable = due.tolerable_cells(map, findings.rescans(map), request.tolerance)
   patches = findings.patches(map, limit)
-  zones = patches.filter_map(patch => zone_of(patch, request.margin, turn))
-  bands = due.find(map, scope, zones, tolerable)
+  bands = due_metal(map, patches, findings.rescans(map), request)
   shares = blocks.shares(bands, scope, request.reach, turn, spacings)
     .sorted_by(share => share.extent.along.from)
 
@@ -34,8 +34,59 @@ pub fn make(map: Mosaic, limit: Limit, spacings: [Spacing], request: Request) ->
   Plan { scope, tally: due.tally(map, scope, bands), jobs }
 }
 
+fn due_metal(map: Mosaic, patches: [Patch], rescans: Rescans, request: Request) -> List<Band> {
+  proved require request.scope.fits(map.grid.circumference)
+  proved require every patch in patches { patch.extent.width > 0 }
+  claim every along: Int {
+    every around: Int {
+      every lost_by: u32? {
+        due.in_bands(result, along, around, lost_by)
+          == (is_due(map, patches, rescans, request, along, around)
+            and lost_by == map.entry_at(along, around)?.finest.scan)
+      }
+    }
+  }
+
+  zones = zones_of(patches, request.margin, map.grid.circumference)
+  prove every along: Int {
+    every around: Int {
+      is_valid_at(map, along, around) == (map.entry_at(along, around)?.finest.is_lost == false)
+    }
+  }
+
+  due.find(map, request.scope, zones, due.tolerable_cells(map, rescans, request.tolerance))
+}
+
+fn zones_of(patches: [Patch], margin: Positive, turn: Length) -> List<Region> {
+  proved require every patch in patches { patch.extent.width > 0 }
+  claim every zone in result { zone.fits(turn) }
+  claim every along: Int {
+    every around: Int {
+      (any zone in result { zone.has(along, around, turn) })
+        == is_near_an_open_patch(patches, margin, along, around, turn)
+    }
+  }
+
+  var zones = List<Region>()
+  for at, patch in patches {
+    invariant every zone in zones { zone.fits(turn) }
+    invariant every along: Int {
+      every around: Int {
+        (any zone in zones { zone.has(along, around, turn) })
+          == is_near_an_open_patch(patches[..at], margin, along, around, turn)
+      }
+    }
+
+    if zone_of(patch, margin, turn) is some(zone) { zones.push(zone) }
+  }
+
+  zones
+}
+
 // The places near a patch, if it's open.
-fn zone_of(patch: Patch, margin: Int, turn: Length) -> Region? {
+fn zone_of(patch: Patch, margin: Positive, turn: Length) -> Region? {
+  proved require patch.extent.width > 0
+
   if patch.may_be_larger { region.around_patch(patch.extent, margin, turn) } else { none }
 }
 
@@ -48,6 +99,9 @@ fn patches_near(
   request: Request,
   turn: Length,
 ) -> List<List<Size>> {
+  proved require every patch in patches { patch.extent.width > 0 }
+  claim result.size == shares.size
+
   var near = List.filled(shares.size, List<Size>())
   for number, patch in patches {
     zone = zone_of(patch, request.margin, turn) else continue
@@ -86,4 +140,40 @@ fn spacing_for(lost_by: u32?, near: [Size], patches: [Patch], spacings: [Spacing
 fn urgency(job: Job) -> (Bool, Int, Int, Int, Int) {
   box = job.extent
   (job.patches.is_empty(), job.patches.first() else 0, -box.area, box.along.from, box.around_from)
+}
+
+// The rule for the square millimeter whose lower corner is at (along, around).
+pub spec fn is_due(
+  map: Mosaic,
+  patches: [Patch],
+  rescans: Rescans,
+  request: Request,
+  along: Int,
+  around: Int,
+) -> Bool {
+  is_in_small_area = map.grid.place_at(along, around) is some(place)
+    and any gap in rescans.lost_contact {
+      gap.extent.area <= request.tolerance and gap.cells.has(place)
+    }
+
+  not is_valid_at(map, along, around)
+    and (is_near_an_open_patch(patches, request.margin, along, around, map.grid.circumference)
+      or (request.scope.has(along, around, map.grid.circumference) and not is_in_small_area))
+}
+
+// The map says `valid` there.
+pub spec fn is_valid_at(map: Mosaic, along: Int, around: Int) -> Bool {
+  map.grid.place_at(along, around) is some(place) and findings.is_confirmed(map, place)
+}
+
+pub spec fn is_near_an_open_patch(
+  patches: [Patch],
+  margin: Int,
+  along: Int,
+  around: Int,
+  turn: Length,
+) -> Bool {
+  0 <= around < turn and any patch in patches {
+    patch.may_be_larger and region.is_near(patch.extent, margin, along, around, turn)
+  }
 }

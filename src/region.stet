@@ -11,6 +11,14 @@ pub fn box(extent: Extent) -> Region {
 
 // The box around a patch, grown by `margin` on every side.
 pub fn around_patch(patch: Extent, margin: Int, turn: Length) -> Region {
+  proved require margin >= 0, patch.width > 0
+  claim result.fits(turn)
+  claim every along: Int {
+    every around in 0..turn {
+      result.has(along, around, turn) == is_near(patch, margin, along, around, turn)
+    }
+  }
+
   Region {
     along: Span { from: patch.along.from - margin, to: patch.along.to + margin },
     around_from: (patch.around_from - margin).floor_mod(turn),
@@ -20,6 +28,12 @@ pub fn around_patch(patch: Extent, margin: Int, turn: Length) -> Region {
 
 // Its stretches around the pipe, before the top and past it. The second may be empty.
 pub fn Region.arcs(self, turn: Length) -> [Span; 2] {
+  claim every around: Int {
+    if @fits(turn) {
+      (result[0].has(around) or result[1].has(around)) == @passes(around, turn)
+    }
+  }
+
   to = @around_from + @width
   [Span { from: @around_from, to: min(to, turn) }, Span { from: 0, to: max(to - turn, 0) }]
 }
@@ -27,4 +41,22 @@ pub fn Region.arcs(self, turn: Length) -> [Span; 2] {
 // How much of a rectangle that doesn't cross the top is in the region.
 pub fn Region.area_in(self, along: Span, around: Span, turn: Length) -> Int {
   @along.common(along).size() * @arcs(turn).sum(arc => arc.common(around).size())
+}
+
+pub spec fn Region.fits(self, turn: Int) -> Bool { 0 <= @around_from < turn and 0 < @width <= turn }
+
+// Whether it holds the square millimeter whose lower corner is at (along, around).
+pub spec fn Region.has(self, along: Int, around: Int, turn: Int) -> Bool {
+  @along.from <= along < @along.to and @passes(around, turn)
+}
+
+pub spec fn Region.passes(self, around: Int, turn: Int) -> Bool {
+  0 <= around < turn
+    and (@around_from <= around < @around_from + @width or around < @around_from + @width - turn)
+}
+
+// The square is within the margin of a patch's box, going either way around the pipe.
+pub spec fn is_near(patch: Extent, margin: Int, along: Int, around: Int, turn: Length) -> Bool {
+  patch.along.from - margin <= along < patch.along.to + margin
+    and (around - (patch.around_from - margin)).floor_mod(turn) < patch.width + 2 * margin
 }

@@ -82,6 +82,8 @@ pub fn all_of(stretch: Span) -> Scope {
 
 // Returns none if the arc doesn't fit the pipe.
 pub fn Scope.region(self, circumference: Length) -> Region? {
+  claim if result is some(scope) { scope.fits(circumference) }
+
   Ends { from, to } = (@around else Ends { from: 0, to: circumference })
   if not (0 <= from < circumference and 1 <= to <= circumference and from != to) { return none }
   Region {
