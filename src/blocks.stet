@@ -1,5 +1,5 @@
 // Shares out the due metal among blocks the size of the scanner's reach.
-import ./due { Band }
+import ./due { Band, in_bands, in_pieces }
 import ./extent { Extent }
 import ./region { Region }
 import ./request { Positive, Reach }
@@ -26,21 +26,106 @@ pub fn shares(
   turn: Length,
   spacings: [Spacing],
 ) -> List<Share> {
-  var works = Map<Block, Work>()
-  for band in bands {
-    along = band.along.shifted(-scope.along.from)
-    for piece in band.pieces {
-      // The part of a piece that's before the corner belongs at the ring's end.
-      for shift in [-scope.around_from, turn - scope.around_from] {
-        around = piece.around.shifted(shift).common(Span { from: 0, to: turn })
-        if not around.is_empty() {
-          add(edit works, along, around, piece.lost_by, reach, spacings)
+  proved require scope.fits(turn)
+  claim if succeeds {
+    result.size <= 10_000 and every share in result { is_within(share.extent, reach) }
+  }
+
+  claim if succeeds {
+    every i in 0..result.size {
+      every j in 0..i { are_apart(result[i].extent, result[j].extent, turn) }
+    }
+  }
+
+  claim if succeeds {
+    every along: Int {
+      every around in 0..turn {
+        every lost_by: u32? {
+          if in_bands(bands, along, around, lost_by) {
+            any share in result {
+              region.in_box(share.extent, along, around, turn)
+                and is_as_fine(share.lost_by, lost_by, spacings)
+            }
+          }
         }
       }
     }
   }
 
-  works.values().map(work => Share {
+  var works = Map<Block, Work>()
+  for at, band in bands {
+    invariant are_sound(works, reach, turn)
+    invariant every along: Int {
+      every around in 0..turn {
+        every lost_by: u32? {
+          if in_bands(bands[..at], along, around, lost_by) {
+            covers(
+              works,
+              along - scope.along.from,
+              past_corner(scope, around, turn),
+              lost_by,
+              spacings,
+            )
+          }
+        }
+      }
+    }
+
+    add_band(edit works, band, scope, reach, turn, spacings)
+  }
+
+  result_of(works, scope, reach, turn, spacings)
+}
+
+fn result_of(
+  works: Map<Block, Work>,
+  scope: Region,
+  reach: Reach,
+  turn: Length,
+  spacings: [Spacing],
+) -> List<Share> {
+  proved require scope.fits(turn), are_sound(works, reach, turn)
+  claim result.size <= 10_000 and every share in result { is_within(share.extent, reach) }
+  claim every i in 0..result.size {
+    every j in 0..i { are_apart(result[i].extent, result[j].extent, turn) }
+  }
+
+  claim every along: Int {
+    every around in 0..turn {
+      every lost_by: u32? {
+        if covers(
+          works,
+          along - scope.along.from,
+          past_corner(scope, around, turn),
+          lost_by,
+          spacings,
+        ) {
+          any share in result {
+            region.in_box(share.extent, along, around, turn)
+              and is_as_fine(share.lost_by, lost_by, spacings)
+          }
+        }
+      }
+    }
+  }
+
+  works.values().map(work => share_of(work, scope, turn))
+}
+
+fn share_of(work: Work, scope: Region, turn: Length) -> Share {
+  proved require scope.fits(turn), 0 <= work.around.from < work.around.to <= turn
+  claim result.lost_by == work.lost_by
+  claim result.extent.along.to - result.extent.along.from == work.along.to - work.along.from
+  claim result.extent.width == work.around.to - work.around.from
+  claim every along: Int {
+    every around: Int {
+      region.in_box(result.extent, along, around, turn)
+        == (0 <= around < turn
+          and work.has(along - scope.along.from, past_corner(scope, around, turn)))
+    }
+  }
+
+  Share {
     extent: Extent {
       along: work.along.shifted(scope.along.from),
       around_from: (work.around.from + scope.around_from) % turn,
@@ -48,7 +133,64 @@ pub fn shares(
       area: work.area,
     },
     lost_by: work.lost_by,
-  })
+  }
+}
+
+fn add_band(
+  edit works: Map<Block, Work>,
+  band: Band,
+  scope: Region,
+  reach: Reach,
+  turn: Length,
+  spacings: [Spacing],
+) {
+  proved require scope.fits(turn), are_sound(works, reach, turn)
+  claim if succeeds {
+    are_sound(works, reach, turn) and extends(works, old works, spacings)
+  }
+
+  claim if succeeds {
+    every along in band.along.from..band.along.to {
+      every around in 0..turn {
+        every lost_by: u32? {
+          if in_pieces(band.pieces, around, lost_by) {
+            covers(
+              works,
+              along - scope.along.from,
+              past_corner(scope, around, turn),
+              lost_by,
+              spacings,
+            )
+          }
+        }
+      }
+    }
+  }
+
+  (length, ring) = (band.along.shifted(-scope.along.from), Span { from: 0, to: turn })
+  for at, piece in band.pieces {
+    invariant are_sound(works, reach, turn) and extends(works, old works, spacings)
+    invariant every along in band.along.from..band.along.to {
+      every around in 0..turn {
+        every lost_by: u32? {
+          if in_pieces(band.pieces[..at], around, lost_by) {
+            covers(
+              works,
+              along - scope.along.from,
+              past_corner(scope, around, turn),
+              lost_by,
+              spacings,
+            )
+          }
+        }
+      }
+    }
+
+    // The part of a piece that's before the corner belongs at the ring's end.
+    after = piece.around.shifted(-scope.around_from)
+    add(edit works, length, after.common(ring), piece.lost_by, reach, turn, spacings)
+    add(edit works, length, after.shifted(turn).common(ring), piece.lost_by, reach, turn, spacings)
+  }
 }
 
 // This gives up at the first block too many, since a rectangle can cover billions.
@@ -58,26 +200,75 @@ fn add(
   around: Span,
   lost_by: u32?,
   reach: Reach,
+  turn: Length,
   spacings: [Spacing],
 ) {
+  proved require are_sound(works, reach, turn), along.from < along.to
+  proved require around.is_empty() or (0 <= around.from and around.to <= turn)
+  claim if succeeds {
+    are_sound(works, reach, turn) and extends(works, old works, spacings)
+  }
+
+  claim if succeeds {
+    every x in along.from..along.to {
+      every y in around.from..around.to { covers(works, x, y, lost_by, spacings) }
+    }
+  }
+
+  if around.is_empty() { return }
   (rows, columns) = (blocks_under(along, reach.length), blocks_under(around, reach.width))
   for row in rows.from..rows.to {
+    invariant are_sound(works, reach, turn) and extends(works, old works, spacings)
+    invariant every x in along.from..along.to {
+      every y in around.from..around.to {
+        if x < row * reach.length { covers(works, x, y, lost_by, spacings) }
+      }
+    }
+
     for column in columns.from..columns.to {
-      (length, width) = (part_in(along, row, reach.length), part_in(around, column, reach.width))
-      part = Work { along: length, around: width, area: length.size() * width.size(), lost_by }
-      block = Block { row, column }
-      works[block] = if works.get(block) is some(work) {
-        joined(work, part, spacings)
-      } else {
-        part
+      invariant are_sound(works, reach, turn) and extends(works, old works, spacings)
+      invariant every x in along.from..along.to {
+        every y in around.from..around.to {
+          if x < row * reach.length or (x < (row + 1) * reach.length and y < column * reach.width) {
+            covers(works, x, y, lost_by, spacings)
+          }
+        }
       }
 
-      if works.size > most_jobs { fail TooManyJobs {} }
+      (length, width) = (part_in(along, row, reach.length), part_in(around, column, reach.width))
+      part = Work { along: length, around: width, area: length.size() * width.size(), lost_by }
+      add_part(edit works, Block { row, column }, part, reach, turn, spacings)
     }
   }
 }
 
+fn add_part(
+  edit works: Map<Block, Work>,
+  block: Block,
+  part: Work,
+  reach: Reach,
+  turn: Length,
+  spacings: [Spacing],
+) {
+  proved require are_sound(works, reach, turn), part.is_in(block, reach, turn)
+  claim if succeeds {
+    are_sound(works, reach, turn) and extends(works, old works, spacings)
+  }
+
+  claim every x in part.along.from..part.along.to {
+    every y in part.around.from..part.around.to { covers(works, x, y, part.lost_by, spacings) }
+  }
+
+  works[block] = if works.get(block) is some(work) { joined(work, part, spacings) } else { part }
+  if works.size > most_jobs { fail TooManyJobs {} }
+}
+
 fn blocks_under(span: Span, size: Positive) -> Span {
+  proved require span.from < span.to
+  claim result.from < result.to
+  claim result.from * size <= span.from < (result.from + 1) * size
+  claim (result.to - 1) * size < span.to <= result.to * size
+
   Span { from: span.from.floor_div(size), to: (span.to - 1).floor_div(size) + 1 }
 }
 
@@ -98,9 +289,80 @@ fn hull(a: Span, b: Span) -> Span { Span { from: min(a.from, b.from), to: max(a.
 
 // The scan with the smaller readings, or on a tie the one that was named first.
 pub fn finer(a: u32?, b: u32?, spacings: [Spacing]) -> u32? {
+  claim is_as_fine(result, a, spacings) and is_as_fine(result, b, spacings)
+
   (some(one), some(other)) = (a, b) else {
     return if a is none { b } else { a }
   }
 
   if (spacings[one].size(), one) <= (spacings[other].size(), other) { one } else { other }
+}
+
+pub spec fn is_within(box: Extent, reach: Reach) -> Bool {
+  box.along.to - box.along.from <= reach.length and box.width <= reach.width
+}
+
+pub spec fn are_apart(a: Extent, b: Extent, turn: Int) -> Bool {
+  every along: Int {
+    every around: Int {
+      not (region.in_box(a, along, around, turn) and region.in_box(b, along, around, turn))
+    }
+  }
+}
+
+// If there's a scan to match, this one's readings are no larger.
+pub spec fn is_as_fine(scan: u32?, to_match: u32?, spacings: [Spacing]) -> Bool {
+  if to_match is some(other) {
+    scan is some(one) and size_of(one, spacings) <= size_of(other, spacings)
+  }
+}
+
+pub spec fn size_of(scan: u32, spacings: [Spacing]) -> Int {
+  if scan < spacings.size { spacings[scan].along * spacings[scan].around } else { 0 }
+}
+
+spec fn past_corner(scope: Region, around: Int, turn: Int) -> Int {
+  if around < scope.around_from {
+    around + turn - scope.around_from
+  } else {
+    around - scope.around_from
+  }
+}
+
+spec fn Work.has(self, x: Int, y: Int) -> Bool {
+  @along.from <= x < @along.to and @around.from <= y < @around.to
+}
+
+spec fn Work.is_in(self, block: Block, reach: Reach, turn: Int) -> Bool {
+  block.row * reach.length <= @along.from < @along.to <= (block.row + 1) * reach.length
+    and block.column * reach.width <= @around.from < @around.to <= (block.column + 1) * reach.width
+    and 0 <= @around.from
+    and @around.to <= turn
+}
+
+spec fn are_sound(works: Map<Block, Work>, reach: Reach, turn: Int) -> Bool {
+  works.size <= 10_000 and every block, work in works { work.is_in(block, reach, turn) }
+}
+
+spec fn covers(
+  works: Map<Block, Work>,
+  x: Int,
+  y: Int,
+  lost_by: u32?,
+  spacings: [Spacing],
+) -> Bool {
+  any _, work in works {
+    work.has(x, y) and is_as_fine(work.lost_by, lost_by, spacings)
+  }
+}
+
+spec fn extends(works: Map<Block, Work>, earlier: Map<Block, Work>, spacings: [Spacing]) -> Bool {
+  every block, was in earlier {
+    works.get(block) is some(work)
+      and work.along.from <= was.along.from
+      and was.along.to <= work.along.to
+      and work.around.from <= was.around.from
+      and was.around.to <= work.around.to
+      and is_as_fine(work.lost_by, was.lost_by, spacings)
+  }
 }

@@ -55,6 +55,12 @@ pub spec fn Region.passes(self, around: Int, turn: Int) -> Bool {
     and (@around_from <= around < @around_from + @width or around < @around_from + @width - turn)
 }
 
+pub spec fn in_box(box: Extent, along: Int, around: Int, turn: Int) -> Bool {
+  Region { along: box.along, around_from: box.around_from, width: box.width }.has(
+    along, around, turn,
+  )
+}
+
 // The square is within the margin of a patch's box, going either way around the pipe.
 pub spec fn is_near(patch: Extent, margin: Int, along: Int, around: Int, turn: Length) -> Bool {
   patch.along.from - margin <= along < patch.along.to + margin
