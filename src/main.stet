@@ -151,6 +151,24 @@ fn save_map(path: Path, map: Mosaic, names: [Text]) {
 
 // Returns none if no plan was asked for.
 fn make_plan(options: Options, map: Mosaic, spacings: [Spacing]) -> Plan? {
+  proved require plan.are_spacings_of(spacings, map)
+
+  // The plan is for this map, and for what the options ask.
+  claim if succeeds {
+    if result is some(made) {
+      any plan.make(planned, limit, _, asked) returned returned_plan {
+        made == returned_plan
+          and planned == map
+          and limit == options.thin_below
+          and asked.reach == options.plan
+          and asked.margin == (options.margin?.millimeters else 25)
+          and asked.tolerance == (options.tolerate?.area else 0)
+      }
+    } else {
+      options.plan is none
+    }
+  }
+
   reach = try options.plan
   turn = map.grid.circumference
   scope = (options.scope else request.all_of(map.grid.along.whole())).region(turn)
@@ -160,7 +178,7 @@ fn make_plan(options: Options, map: Mosaic, spacings: [Spacing]) -> Plan? {
 
   margin = options.margin?.millimeters else request.default_margin
   asked = Request { reach, scope, margin, tolerance: options.tolerate?.area else 0 }
-  plan.make(map, options.thin_below, spacings, asked) catch _ {
+  plan.make(map, options.thin_below, spacings, asked) catch blocks.TooManyJobs {} {
     fail Failure.no_plan(
       "the plan has over {blocks.most_jobs} jobs, so give a larger reach or a smaller scope"
     )
@@ -174,6 +192,17 @@ fn run(options: Options) {
       and names.size == options.scans.size
       and (every at, file in options.scans { names[at] == file.text() })
       and any read_scans(files) returned scans { files == options.scans and saved == Mosaic(scans) }
+  }
+
+  // A plan that's refused leaves the map as it was, and one that's printed is for the saved map.
+  claim before save_map(_, saved, _) {
+    any make_plan(given, planned, _) returned _ { given == options and planned == saved }
+  }
+
+  claim before report.plan_text(shown, turn) {
+    any make_plan(_, planned, _) returned made {
+      made == shown and turn == planned.grid.circumference
+    }
   }
 
   // The report is about the map that was saved.

@@ -1,5 +1,5 @@
 // Plans the next shift's scans.
-import ./blocks { Share }
+import ./blocks { Share, are_apart, is_as_fine, is_within, size_of }
 import ./due { Band, Tally }
 import ./extent { Extent }
 import ./findings { Limit, Patch, Rescans }
@@ -16,22 +16,102 @@ pub data Plan { scope: Region, tally: Tally, jobs: List<Job> }
 
 // `spacings` has one for each scan.
 pub fn make(map: Mosaic, limit: Limit, spacings: [Spacing], request: Request) -> Plan {
-  proved require request.scope.fits(map.grid.circumference)
+  spec circumference = map.grid.circumference
+  proved require request.scope.fits(circumference), are_spacings_of(spacings, map)
+
+  // No job exceeds the reach, and no two overlap.
+  claim if succeeds {
+    result.jobs.size <= 10_000 and every job in result.jobs { is_within(job.extent, request.reach) }
+  }
+
+  claim if succeeds {
+    every i in 0..result.jobs.size {
+      every j in 0..i {
+        are_apart(result.jobs[i].extent, result.jobs[j].extent, circumference)
+      }
+    }
+  }
+
+  // Every due place is in a job whose readings will confirm it.
+  claim if succeeds {
+    every along: Int {
+      every around: Int {
+        if is_due(
+          map,
+          findings.patches(map, limit),
+          findings.rescans(map),
+          request,
+          along,
+          around,
+        ) {
+          any job in result.jobs { job.confirms(map, along, around) }
+        }
+      }
+    }
+  }
+
+  // Whatever is tolerated, the crew is sent to all of the scope that was never scanned, and to all
+  // doubtful metal beside a patch that may be larger.
+  claim if succeeds {
+    every along: Int {
+      every around: Int {
+        if (request.scope.has(along, around, circumference) and map.entry_at(along, around) is none)
+            or (not is_valid_at(map, along, around)
+              and is_near_an_open_patch(
+                findings.patches(map, limit),
+                request.margin,
+                along,
+                around,
+                circumference,
+              )) {
+          any job in result.jobs { job.confirms(map, along, around) }
+        }
+      }
+    }
+  }
+
+  claim if succeeds {
+    result.scope == request.scope
+      and result.tally.confirmed + result.tally.due + result.tally.tolerated
+        == (request.scope.along.to - request.scope.along.from) * request.scope.width
+  }
 
   (scope, turn) = (request.scope, map.grid.circumference)
   patches = findings.patches(map, limit)
   bands = due_metal(map, patches, findings.rescans(map), request)
   shares = blocks.shares(bands, scope, request.reach, turn, spacings)
     .sorted_by(share => share.extent.along.from)
-
-  var jobs = List<Job>()
-  for at, near in take patches_near(shares, bands, patches, request, turn) {
-    spacing = spacing_for(shares[at].lost_by, near, patches, spacings)
-    jobs.push(Job { extent: shares[at].extent, spacing, patches: near })
+  near = patches_near(shares, bands, patches, request, turn)
+  jobs = jobs_for(shares, near, patches, spacings)
+  prove every along: Int {
+    every around: Int {
+      if is_due(map, patches, findings.rescans(map), request, along, around) {
+        0 <= around < turn
+          and due.in_bands(bands, along, around, map.entry_at(along, around)?.finest.scan)
+      }
+    }
   }
 
-  jobs.sort_by(job => urgency(job))
-  Plan { scope, tally: due.tally(map, scope, bands), jobs }
+  Plan { scope, tally: due.tally(map, scope, bands), jobs: jobs.sorted_by(job => urgency(job)) }
+}
+
+// `near` has the patches for each share.
+fn jobs_for(
+  shares: [Share],
+  near: [List<Size>],
+  patches: [Patch],
+  spacings: [Spacing],
+) -> List<Job> {
+  claim result.size == shares.size and every at, share in shares {
+    result[at].extent == share.extent
+      and if share.lost_by is some(scan) { result[at].reading_size() <= size_of(scan, spacings) }
+  }
+
+  List.filled_by(shares.size, at => Job {
+    extent: shares[at].extent,
+    spacing: spacing_for(shares[at].lost_by, near[at], patches, spacings),
+    patches: near[at],
+  })
 }
 
 fn due_metal(map: Mosaic, patches: [Patch], rescans: Rescans, request: Request) -> List<Band> {
@@ -127,9 +207,17 @@ fn share_is_near(share: Extent, zone: Region, bands: [Band], turn: Length) -> Bo
 }
 
 fn spacing_for(lost_by: u32?, near: [Size], patches: [Patch], spacings: [Spacing]) -> Spacing {
+  claim if lost_by is some(scan) { result.along * result.around <= size_of(scan, spacings) }
+
   var finest = lost_by
   for number in near {
-    for scan in patches[number].scans { finest = blocks.finer(finest, scan, spacings) }
+    invariant is_as_fine(finest, lost_by, spacings)
+
+    for scan in patches[number].scans {
+      invariant is_as_fine(finest, lost_by, spacings)
+
+      finest = blocks.finer(finest, scan, spacings)
+    }
   }
 
   if finest is some(scan) { return spacings[scan] }
@@ -175,5 +263,24 @@ pub spec fn is_near_an_open_patch(
 ) -> Bool {
   0 <= around < turn and any patch in patches {
     patch.may_be_larger and region.is_near(patch.extent, margin, along, around, turn)
+  }
+}
+
+// The job holds the square, and a valid reading at its spacing clears any lost contact there.
+pub spec fn Job.confirms(self, map: Mosaic, along: Int, around: Int) -> Bool {
+  region.in_box(@extent, along, around, map.grid.circumference)
+    and if map.entry_at(along, around) is some(entry) { @reading_size() <= entry.finest.size }
+}
+
+spec fn Job.reading_size(self) -> Int { @spacing.along * @spacing.around }
+
+// Each cell's finest reading has the size that's listed for its scan.
+pub spec fn are_spacings_of(spacings: [Spacing], map: Mosaic) -> Bool {
+  every row in 0..map.cells.size {
+    every column in 0..map.cells[row].size {
+      if map.cells[row][column] is some(entry) {
+        size_of(entry.finest.scan, spacings) == entry.finest.size
+      }
+    }
   }
 }
