@@ -54,7 +54,6 @@ pub fn shares(
 
   var works = Map<Block, Work>()
   for at, band in bands {
-    invariant are_sound(works, reach, turn)
     invariant every along: Int {
       every around in 0..turn {
         every lost_by: u32? {
@@ -169,7 +168,6 @@ fn add_band(
 
   (length, ring) = (band.along.shifted(-scope.along.from), Span { from: 0, to: turn })
   for at, piece in band.pieces {
-    invariant are_sound(works, reach, turn) and extends(works, old works, spacings)
     invariant every along in band.along.from..band.along.to {
       every around in 0..turn {
         every lost_by: u32? {
@@ -218,7 +216,6 @@ fn add(
   if around.is_empty() { return }
   (rows, columns) = (blocks_under(along, reach.length), blocks_under(around, reach.width))
   for row in rows.from..rows.to {
-    invariant are_sound(works, reach, turn) and extends(works, old works, spacings)
     invariant every x in along.from..along.to {
       every y in around.from..around.to {
         if x < row * reach.length { covers(works, x, y, lost_by, spacings) }

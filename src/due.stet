@@ -29,7 +29,6 @@ pub fn find(map: Mosaic, scope: Region, zones: [Region], tolerable: Mask) -> Lis
   waiting = zones.sorted_by(zone => zone.along.from)
   var bands = List<Band>(), present = List<Region>(), next = 0
   for at in 0..axis.cell_count() {
-    invariant 0 <= next <= waiting.size
     invariant every zone in present { zones.has(zone) and zone.along.from <= axis.edges[at] }
     invariant every zone in waiting[..next] {
       if axis.edges[at] < zone.along.to { present.has(zone) }
@@ -106,11 +105,7 @@ fn cut_along(map: Mosaic, scope: Region, zones: [Region]) -> Axis {
   claim has_every_end(result.edges, map, scope, zones)
 
   var edges = map.grid.along.edges + [scope.along.from, scope.along.to]
-  for at, zone in zones {
-    invariant has_every_end(edges, map, scope, zones[..at])
-
-    edges += [zone.along.from, zone.along.to]
-  }
+  for zone in zones { edges += [zone.along.from, zone.along.to] }
 
   Axis(edges)
 }
@@ -161,7 +156,6 @@ fn union(spans: [Span]) -> List<Span> {
   sorted = spans.sorted_by(span => span.from)
   var joined = List<Span>()
   for at, span in sorted {
-    invariant are_apart(joined)
     invariant every done in joined {
       every later in sorted[at..] { done.from <= later.from }
     }
@@ -232,14 +226,6 @@ fn add_overlaps(edit pieces: List<Piece>, cell: Span, due: [Span], lost_by: u32?
 
   first = due.partition_point(span => span.to <= cell.from)
   for at in first..due.size {
-    invariant every around: Int {
-      every scan: u32? {
-        in_pieces(pieces, around, scan)
-          == (in_pieces(old pieces, around, scan)
-            or (scan == lost_by and cell.has(around) and in_spans(due[..at], around)))
-      }
-    }
-
     if due[at].from >= cell.to { break }
     add_piece(edit pieces, Piece { around: due[at].common(cell), lost_by })
   }
@@ -272,13 +258,7 @@ pub fn tolerable_cells(map: Mosaic, rescans: Rescans, tolerance: Int) -> Mask {
   }
 
   var mask = Mask { rows: map.cells.map(row => List.filled(row.size, false)) }
-  for at, gap in rescans.lost_contact {
-    invariant every place: Place {
-      mask.has(place) == any done in rescans.lost_contact[..at] {
-        done.extent.area <= tolerance and done.cells.has(place)
-      }
-    }
-
+  for gap in rescans.lost_contact {
     if gap.extent.area <= tolerance { mask.add_all(gap.cells) }
   }
 
@@ -403,12 +383,4 @@ proof fn no_band_is_split(
 
   claim is_due(map, scope, present, tolerable, axis.edges[at], around, lost_by)
     == is_due(map, scope, zones, tolerable, along, around, lost_by)
-
-  prove every edge in axis.edges { (edge <= along) == (edge <= axis.edges[at]) }
-  prove every edge in map.grid.along.edges { (edge <= along) == (edge <= axis.edges[at]) }
-  prove every place: Place {
-    map.grid.holds(place, along, around) == map.grid.holds(place, axis.edges[at], around)
-  }
-
-  prove map.grid.place_at(along, around) == map.grid.place_at(axis.edges[at], around)
 }

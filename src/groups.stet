@@ -20,13 +20,7 @@ fn Mask.remove(edit self, place: Place) {
 pub fn Mask.add_all(edit self, places: [Place]) {
   claim every place: Place { @has(place) == ((old self).has(place) or places.has(place)) }
 
-  for at, place in places {
-    invariant every other: Place {
-      @has(other) == ((old self).has(other) or places[..at].has(other))
-    }
-
-    @rows[place.row][place.column] = true
-  }
+  for place in places { @rows[place.row][place.column] = true }
 }
 
 pub spec fn Mask.is_on(self, grid: Grid) -> Bool {

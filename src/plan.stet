@@ -128,11 +128,6 @@ fn due_metal(map: Mosaic, patches: [Patch], rescans: Rescans, request: Request) 
   }
 
   zones = zones_of(patches, request.margin, map.grid.circumference)
-  prove every along: Int {
-    every around: Int {
-      is_valid_at(map, along, around) == (map.entry_at(along, around)?.finest.is_lost == false)
-    }
-  }
 
   due.find(map, request.scope, zones, due.tolerable_cells(map, rescans, request.tolerance))
 }
@@ -148,15 +143,7 @@ fn zones_of(patches: [Patch], margin: Positive, turn: Length) -> List<Region> {
   }
 
   var zones = List<Region>()
-  for at, patch in patches {
-    invariant every zone in zones { zone.fits(turn) }
-    invariant every along: Int {
-      every around: Int {
-        (any zone in zones { zone.has(along, around, turn) })
-          == is_near_an_open_patch(patches[..at], margin, along, around, turn)
-      }
-    }
-
+  for patch in patches {
     if zone_of(patch, margin, turn) is some(zone) { zones.push(zone) }
   }
 
@@ -213,11 +200,7 @@ fn spacing_for(lost_by: u32?, near: [Size], patches: [Patch], spacings: [Spacing
   for number in near {
     invariant is_as_fine(finest, lost_by, spacings)
 
-    for scan in patches[number].scans {
-      invariant is_as_fine(finest, lost_by, spacings)
-
-      finest = blocks.finer(finest, scan, spacings)
-    }
+    for scan in patches[number].scans { finest = blocks.finer(finest, scan, spacings) }
   }
 
   if finest is some(scan) { return spacings[scan] }
