@@ -2,6 +2,7 @@
 
 `mosaic` joins binary thickness scans of a pipe into one map that wraps around it. It writes the map
 with each reading's source, and lists the thin patches and the areas that need another scan.
+It can also plan the next shift's scans.
 
 ## Running it
 `stet build` writes the program to tmp/main. To try it on four made-up scans:
@@ -33,8 +34,9 @@ Patches are listed thinnest first. `At` is where the thinnest reading is, along 
 `Length` and `Width` are those of the box around a patch, and `Area` counts only its own cells.
 
 The exit code is 0 once the map and the report are written, whatever they show. It's 1 for a damaged
-scan or one with another circumference, 2 for a wrong option or a file that can't be read, and 3 if
-output couldn't be written. If the report's reader stops early, as `head` does, it may be 141.
+scan or one with another circumference, 2 for a wrong option, a file that can't be read or a plan of
+over 10,000 jobs, and 3 if output couldn't be written. If the report's reader stops early, as `head`
+does, it may be 141.
 
 `--map` takes a new name, /dev/null, or a file that's empty or begins with `along_from_mm,`, as an
 earlier map does. For any other ordinary file, or the one that the report goes to, the run exits with 2 and
@@ -72,6 +74,54 @@ that it touches.
 
 Of several lost readings at a place, the smallest counts. An area's `Scans` names that reading's
 scan, which says how fine the next one has to be. Where there's no valid reading, the map shows it.
+
+## A plan for the next shift
+Add `--plan 200x400` to the command above, and the report is followed by jobs that fit the scanner,
+most urgent first:
+
+```text
+Scope: 0 to 300 along, all the way around.
+In scope: 295840 confirmed, 9560 due, 0 tolerated.
+Jobs: 3
+Job  Along       Around       Length  Width   Due  Spacing  Patches
+J1   100 to 140  500 to 560       40     60  2400  4x4      P2
+J2   280 to 300  800 to 1018      20    218  4360  10x6     none
+J3   280 to 300  660 to 800       20    140  2800  10x6     none
+```
+
+| Option | Meaning | Default |
+|-|-|-|
+| `--plan LENGTHxWIDTH` | the scanner's reach, along and around, each at least 1 | no plan |
+| `--scope FROM:TO[,FROM:TO]` | the metal that was meant to be scanned: along, then clockwise around | the map's stretch, and the whole ring from the top |
+| `--margin MM` | how far around an open patch to scan, at least 1 | 25 |
+| `--tolerate MM2` | the largest area of lost contact that may be left | 0 |
+
+Numbers are whole, with nine digits at most, and the last three options need `--plan`. Along, FROM is
+less than TO, and either may be negative or beyond the map. Around, FROM is from 0 to under the
+circumference, TO is from 1 to the circumference, and they differ. A smaller TO crosses the top. A run
+with a wrong value, or with over 10,000 jobs, prints no report and changes no file.
+
+Metal is *confirmed* where the map says `valid`. Any other metal, even past the map's ends, is *due* if:
+- it's *near* an open patch, which is within the patch's box grown by the margin on every side, even
+  across the top or outside the scope, or
+- it's in the scope, and isn't part of a lost-contact area whose whole `Area` is at most `--tolerate`.
+
+The rest of the scope is *tolerated*. The report lists lost contact whether or not it's tolerated.
+
+Blocks the size of the reach are marked from the corner at the scope's two FROMs: along in both
+directions, and clockwise once around, so a ring's last block may be narrower. Each block with due
+metal gives one job, the smallest rectangle that holds that metal without crossing the block's edges.
+- `Due` is the area of that metal, and `Patches` lists the open patches that any of it is near.
+- `Spacing`, along by around, is that of the finest scan among those patches' `Scans` and the scans
+  whose lost readings count at the job's due places. If there are none, it's that of the coarsest scan.
+  Scans compare by reading size, and a tie goes to the one named first.
+- Jobs with patches come first, in order of their first patch. Ties, and the other jobs, go by larger
+  `Due`, then the smaller start along, then the smaller start around.
+
+A plan takes up to about as long again as the map and the report, and little more memory, however long
+the scope is. For 12 m of pipe at 4 mm with 7,000 patches and as many specks, the whole run takes a
+quarter of a second. A wide margin is slow only with tens of thousands of open patches: 780,000 patches
+at 1 mm take 7 seconds with the default margin, and a minute with one of 1,000 mm.
 
 ## Scan files
 Positions are whole millimeters. *Along* runs downstream from the crew's datum. *Around* runs
@@ -135,7 +185,24 @@ panic, and nothing is proved about time or memory.
   proved that those values are the findings on the saved map, at the limit that was given, and that
   a run which succeeds has saved the map and printed all of the report.
 
+**Proved of a plan:**
+- The metal that's found to be due is just what the rule above says, for the report's patches and areas.
+- Every due place is in a job, no two jobs overlap, none exceeds the reach, and there are at most 10,000.
+- A job's readings are no larger than the lost reading that counts at any of its due places, so good
+  contact at that spacing confirms them.
+- Whatever `--tolerate` is, the jobs hold all of the scope that wasn't scanned, and all metal near an
+  open patch that isn't confirmed.
+- Confirmed, due and tolerated add up to the scope. That's because tolerated is worked out as the rest,
+  and the areas themselves are only tested.
+- The plan is for the saved map, with the limit, reach, margin and tolerance that were given. It's made
+  before the map is saved, so one that's refused changes no file. The map and the report are made as
+  they are without a plan, and a run that succeeds prints the plan after the report.
+
 **Only tested:**
+- Of a plan: its text, the three areas, that jobs follow the blocks and are no larger than they have to
+  be, each job's `Due` and `Patches`, which scan gives its spacing, and their order. A slow model checks
+  these on drawn scans and requests, and again scaled up. Examples check how the scope is read, and
+  that a plan is refused only above 10,000 jobs. test/plan.py runs the built program on large ones.
 - The text of the map and of the report. On drawn scans, each line is compared with a slow model
   that works a square millimeter at a time, and again with those scans scaled up to the largest
   spacings and origins. test/limits.py runs the built program on the largest counts.
