@@ -1,7 +1,15 @@
 # Notes
 
 ## Open questions about the spec
-None.
+`--pad` was asked to grow every job on all four sides, which on some plans would break rule 9. The
+request doesn't mention that rule, so the rule is kept, and those jobs get less pad without a warning.
+1. **May a pad cover another job's due metal?** Today it stops short of it, so that each due place is
+   in exactly one job. But where due metal runs across a block's edge, neither job has a pad at that
+   seam, and scans that are off their marks can leave a sliver there for the next plan. Letting them
+   overlap would only scan that metal twice, but rule 9 would have to say "at least one job".
+2. **Should blocks be made smaller, to leave room for the pad?** Today a job grows only as far as the
+   scanner's reach, so one that fills its block gets no pad. Smaller blocks would change the jobs and
+   their `Due`, which rule 12 forbids.
 
 ## Rules that must always hold
 1. Where valid readings overlap, the map shows the thinnest. Lost contact never takes a thin reading
@@ -23,6 +31,9 @@ None.
     patch, is never tolerated.
 11. Asking for a plan changes nothing in the map or the rest of the report. A run whose plan is
     refused prints no report and changes no file.
+12. A padded job holds all of the metal that it held without the pad. The pad changes nothing in the
+    map, the report or the plan, except the jobs' `Along`, `Around`, `Length` and `Width`. A pad of 0
+    changes nothing at all.
 
 ## Other rules
 - Each run states its limit, and a wall that's exactly at it isn't thin.
@@ -58,3 +69,7 @@ None.
 - When jobs are put in order, a start around is measured from the top, as it's printed, and not from
   the scope's FROM.
 - A job's spacing may be larger than the job, or than the reach.
+- A job that can't have its whole pad gets as much as rule 9 allows, first along the pipe and then
+  around it. So another job's due metal that's only off a corner cuts the pad around, and not along.
+- Where the reach cuts a pad, opposite sides share what's left evenly, and one takes what the other
+  can't use. An odd millimeter goes downstream, or clockwise.
