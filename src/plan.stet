@@ -4,11 +4,13 @@ import ./due { Band, Tally }
 import ./extent { Extent }
 import ./findings { Limit, Patch, Rescans }
 import ./mosaic { Mosaic }
+import ./padding
 import ./region { Region }
 import ./request { Positive, Request }
 import ./scan { Length, Spacing }
 
-// The extent's area is that of the due metal. `patches` are positions in the report's list.
+// The extent is the rectangle to scan, pad and all, but its area is that of the due metal.
+// `patches` are positions in the report's list.
 pub data Job { extent: Extent, spacing: Spacing, patches: List<Size> }
 
 // The most urgent job comes first.
@@ -19,15 +21,34 @@ pub fn make(map: Mosaic, limit: Limit, spacings: [Spacing], request: Request) ->
   spec circumference = map.grid.circumference
   proved require request.scope.fits(circumference), are_spacings_of(spacings, map)
 
-  // No job exceeds the reach, and no two overlap.
+  // No job exceeds the reach.
   claim if succeeds {
     result.jobs.size <= 10_000 and every job in result.jobs { is_within(job.extent, request.reach) }
   }
 
-  claim if succeeds {
+  // Without a pad, no two jobs overlap.
+  claim if succeeds and request.pad == 0 {
     every i in 0..result.jobs.size {
       every j in 0..i {
         are_apart(result.jobs[i].extent, result.jobs[j].extent, circumference)
+      }
+    }
+  }
+
+  // Whatever the pad, no due place is in two jobs.
+  claim if succeeds {
+    every along: Int {
+      every around: Int {
+        if is_due(
+          map,
+          findings.patches(map, limit),
+          findings.rescans(map),
+          request,
+          along,
+          around,
+        ) {
+          is_in_one_at_most(result.jobs, along, around, circumference)
+        }
       }
     }
   }
@@ -82,7 +103,7 @@ pub fn make(map: Mosaic, limit: Limit, spacings: [Spacing], request: Request) ->
   shares = blocks.shares(bands, scope, request.reach, turn, spacings)
     .sorted_by(share => share.extent.along.from)
   near = patches_near(shares, bands, patches, request, turn)
-  jobs = jobs_for(shares, near, patches, spacings)
+  jobs = jobs_for(shares, near, patches, spacings).sorted_by(job => urgency(job))
   prove every along: Int {
     every around: Int {
       if is_due(map, patches, findings.rescans(map), request, along, around) {
@@ -92,7 +113,15 @@ pub fn make(map: Mosaic, limit: Limit, spacings: [Spacing], request: Request) ->
     }
   }
 
-  Plan { scope, tally: due.tally(map, scope, bands), jobs: jobs.sorted_by(job => urgency(job)) }
+  Plan { scope, tally: due.tally(map, scope, bands), jobs: with_pads(jobs, bands, request, turn) }
+}
+
+// This comes last, so that the pad has no say in a job's patches, its spacing or its place in line.
+fn with_pads(jobs: [Job], bands: [Band], request: Request, turn: Length) -> List<Job> {
+  jobs.map(job => Job {
+    ..job,
+    extent: padding.padded(job.extent, request.pad, request.reach, bands, turn),
+  })
 }
 
 // `near` has the patches for each share.
@@ -253,6 +282,15 @@ pub spec fn is_near_an_open_patch(
 pub spec fn Job.confirms(self, map: Mosaic, along: Int, around: Int) -> Bool {
   region.in_box(@extent, along, around, map.grid.circumference)
     and if map.entry_at(along, around) is some(entry) { @reading_size() <= entry.finest.size }
+}
+
+spec fn is_in_one_at_most(jobs: [Job], along: Int, around: Int, turn: Int) -> Bool {
+  every i in 0..jobs.size {
+    every j in 0..i {
+      not (region.in_box(jobs[i].extent, along, around, turn)
+        and region.in_box(jobs[j].extent, along, around, turn))
+    }
+  }
 }
 
 spec fn Job.reading_size(self) -> Int { @spacing.along * @spacing.around }

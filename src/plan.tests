@@ -60,17 +60,8 @@ fn carried_out(job: Job, circumference: Length) -> Scan {
   }
 }
 
-fn holds(job: Job, square: Square, circumference: Int) -> Bool {
-  job.extent.along.has(square.along)
-    and (square.around - job.extent.around_from).floor_mod(circumference) < job.extent.width
-}
-
-test "the jobs fit the reach, and carrying them out confirms all that was due" (
-  survey: Survey,
-  seed: u64,
-) {
-  (scans, turn) = (survey.scans(), survey.circumference)
-  request = drawn_request(seed, turn)
+fn expect_all_confirmed(scans: [Scan], request: Request) {
+  turn = scans[0].circumference
   jobs = plan_of(scans, request).jobs
   for job in jobs {
     expect job.extent.along.size() <= request.reach.length
@@ -79,7 +70,59 @@ test "the jobs fit the reach, and carrying them out confirms all that was due" (
 
   afterward = Wall(scans + jobs.map(job => carried_out(job, turn)))
   for due in plan_model.verdicts(Wall(scans), 500, request).due {
-    expect jobs.count(job => holds(job, due.square, turn)) == 1
+    expect jobs.count(job => plan_model.holds(job.extent, due.square, turn)) == 1
     expect afterward.thickness(due.square) is not none and afterward.lost(due.square) is none
+  }
+}
+
+test "the jobs fit the reach, and carrying them out confirms all that was due" (
+  survey: Survey,
+  seed: u64,
+) {
+  expect_all_confirmed(survey.scans(), drawn_request(seed, survey.circumference))
+}
+
+// The largest is enough to go right around a Survey.
+type SmallPad = Int where 1 <= it <= 8
+
+fn padded_request(scans: [Scan], seed: u64, pad: SmallPad) -> Request {
+  Request { ..drawn_request(seed, scans[0].circumference), pad }
+}
+
+test "padded jobs do too, and no due place is in two" (survey: Survey, seed: u64, pad: SmallPad) {
+  expect_all_confirmed(survey.scans(), padded_request(survey.scans(), seed, pad))
+}
+
+test "a padded plan matches the model's" (survey: Survey, seed: u64, pad: SmallPad) {
+  request = padded_request(survey.scans(), seed, pad)
+  expect plan_of(survey.scans(), request) == plan_model.plan_for(survey.scans(), 500, request)
+}
+
+// With nothing but a sliver in scope, the jobs are small and scattered, and have room to grow.
+test "so does one for the pits of a pitted wall" (wall_seed: u64, seed: u64, pad: SmallPad) {
+  scans = pitted(wall_seed)
+  asked = padded_request(scans, seed, pad)
+  request = Request { ..asked, scope: Region { ..asked.scope, width: 1 }, margin: 1 }
+  expect plan_of(scans, request) == plan_model.plan_for(scans, 500, request)
+}
+
+test "a pad changes only the jobs' rectangles, and takes no metal out of one" (
+  wall_seed: u64,
+  seed: u64,
+  pad: SmallPad,
+) {
+  scans = pitted(wall_seed)
+  (request, turn) = (padded_request(scans, seed, pad), scans[0].circumference)
+  (padded, tight) = (plan_of(scans, request), plan_of(scans, Request { ..request, pad: 0 }))
+  expect padded.scope == tight.scope and padded.tally == tight.tally
+  expect padded.jobs.map(job => (job.extent.area, job.spacing, job.patches))
+    == tight.jobs.map(job => (job.extent.area, job.spacing, job.patches))
+  for at, job in tight.jobs {
+    box = job.extent
+    for along in box.along.from..box.along.to {
+      for around in box.around_from..box.around_from + box.width {
+        expect plan_model.holds(padded.jobs[at].extent, Square { along, around }, turn)
+      }
+    }
   }
 }

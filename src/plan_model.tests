@@ -114,8 +114,42 @@ pub fn plan_for(scans: [Scan], limit: Int, request: Request) -> Plan {
   Plan {
     scope: request.scope,
     tally: found.tally,
-    jobs: with_patches + ordered.filter(job => job.patches.size == 0),
+    jobs: (with_patches + ordered.filter(job => job.patches.size == 0)).map(job => Job {
+      ..job,
+      extent: padded(job.extent, request, found.due, wall.circumference),
+    }),
   }
+}
+
+pub fn holds(box: Extent, square: Square, circumference: Int) -> Bool {
+  box.along.from <= square.along < box.along.to
+    and (square.around - box.around_from).floor_mod(circumference) < box.width
+}
+
+// Opposite sides take turns to move out by a millimeter, unless that would break a rule.
+fn padded(tight: Extent, request: Request, due: [Due], circumference: Int) -> Extent {
+  var box = tight
+  for sides in [[(0, 1, 0, 0), (1, 0, 0, 0)], [(0, 0, 0, 1), (0, 0, 1, 0)]] {
+    for _ in 0..request.pad {
+      for (upstream, downstream, counterclockwise, clockwise) in sides {
+        larger = Extent {
+          ..box,
+          along: Span { from: box.along.from - upstream, to: box.along.to + downstream },
+          around_from: (box.around_from - counterclockwise).floor_mod(circumference),
+          width: box.width + counterclockwise + clockwise,
+        }
+
+        if larger.along.to - larger.along.from <= request.reach.length
+            and larger.width <= request.reach.width
+            and larger.width <= circumference
+            and due.count(one => holds(larger, one.square, circumference)) == tight.area {
+          box = larger
+        }
+      }
+    }
+  }
+
+  box
 }
 
 fn spacing_of(source: Scan) -> Spacing {

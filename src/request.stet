@@ -6,7 +6,7 @@ const most_digits = 9
 
 pub type Positive = Int where 1 <= it <= 999_999_999
 
-pub data Request { reach: Reach, scope: Region, margin: Positive, tolerance: Int }
+pub data Request { reach: Reach, scope: Region, margin: Positive, tolerance: Int, pad: Size = 0 }
 
 pub const default_margin = 25
 
