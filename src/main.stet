@@ -8,7 +8,7 @@ import ./map_file
 import ./mosaic { Mosaic }
 import ./plan { Plan }
 import ./report
-import ./request { Margin, Reach, Request, Scope, Tolerance }
+import ./request { Margin, Pad, Reach, Request, Scope, Tolerance }
 import ./scan { Scan, Spacing }
 import ./scan_file
 
@@ -27,9 +27,13 @@ data Options {
   scope: Scope?,
   margin: Margin?,       // how far around an open patch to scan (default: 25)
   tolerate: Tolerance?,  // leave an area of lost contact that's no larger than this (default: 0)
+  // grow each job by this much on all four sides, but not past the scanner's reach or onto another
+  // job's due metal (default: 0)
+  pad: Pad?,
 }
   where plan is not none or (scope is none and margin is none and tolerate is none),
-    "--scope, --margin and --tolerate need --plan"
+    "--scope, --margin and --tolerate need --plan",
+    plan is not none or pad is none, "--pad needs --plan"
 
 Options is cli.Cli {
   scans as "SCAN",
@@ -38,7 +42,8 @@ Options is cli.Cli {
   plan as "--plan LENGTHxWIDTH",
   scope as "--scope FROM:TO[,FROM:TO]",
   margin as "--margin MM",
-  tolerate as "--tolerate MM2"
+  tolerate as "--tolerate MM2",
+  pad as "--pad MM"
 }
 
 type ScanFiles = List<cli.File> where it.size > 0, "name at least one scan"
@@ -163,6 +168,7 @@ fn make_plan(options: Options, map: Mosaic, spacings: [Spacing]) -> Plan? {
           and asked.reach == options.plan
           and asked.margin == (options.margin?.millimeters else 25)
           and asked.tolerance == (options.tolerate?.area else 0)
+          and asked.pad == (options.pad?.millimeters else 0)
       }
     } else {
       options.plan is none
@@ -177,7 +183,8 @@ fn make_plan(options: Options, map: Mosaic, spacings: [Spacing]) -> Plan? {
     )
 
   margin = options.margin?.millimeters else request.default_margin
-  asked = Request { reach, scope, margin, tolerance: options.tolerate?.area else 0 }
+  (tolerance, pad) = (options.tolerate?.area else 0, options.pad?.millimeters else 0)
+  asked = Request { reach, scope, margin, tolerance, pad }
   plan.make(map, options.thin_below, spacings, asked) catch blocks.TooManyJobs {} {
     fail Failure.no_plan(
       "the plan has over {blocks.most_jobs} jobs, so give a larger reach or a smaller scope"

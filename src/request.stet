@@ -50,6 +50,18 @@ pub Tolerance is FromText {
   fn read(text: Str) -> Tolerance? { Tolerance { area: try unsigned(text) } }
 }
 
+pub data Pad { millimeters: Size }
+
+pub Pad is Shown {
+  fn text(self) -> Text { "{@millimeters}" }
+}
+
+pub Pad is FromText {
+  misfit = "has to be a whole number from 0 to 999999999"
+
+  fn read(text: Str) -> Pad? { Pad { millimeters: try unsigned(text) } }
+}
+
 // The metal that was meant to be scanned. Whether `around` fits the pipe isn't known until the
 // scans have been read.
 pub data Scope { along: Ends, around: Ends? } where along.from < along.to

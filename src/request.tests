@@ -28,10 +28,15 @@ test "a margin is at least 1, and a tolerance at least 0" {
   expect Tolerance.read("-1") is none
 }
 
+test "a pad is at least 0" {
+  expect Pad.read("0")?.millimeters == 0 and Pad.read("999999999")?.millimeters == 999_999_999
+  expect Pad.read(each("-1", "-0")) is none
+}
+
 test "every number is whole, with nine digits at most" {
   bad = not_a_number()
   expect Reach.read("{bad}x4") is none and Reach.read("4x{bad}") is none
-  expect Margin.read(bad) is none and Tolerance.read(bad) is none
+  expect Margin.read(bad) is none and Tolerance.read(bad) is none and Pad.read(bad) is none
   for scope in ["{bad}:999999999", "-9:{bad}", "0:9,{bad}:9", "0:9,0:{bad}"] {
     expect Scope.read(scope) is none
   }

@@ -3,6 +3,7 @@
 set -eu
 
 "$PROGRAM" --help | grep -q usage
+"$PROGRAM" --help | grep -q -e '--pad MM'
 
 echo 'not a scan' > notes.txt
 code=0
