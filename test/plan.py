@@ -34,6 +34,17 @@ def plan(arguments):
     return tally, [re.split("  +", line)[1:] for line in lines[4:]]
 
 
+def expect_padded(arguments, pad, reach):
+    """Only the jobs' rectangles change, and each grows by no more than the pad and the reach allow."""
+    tally, jobs = plan(f"{arguments} --plan {reach}x{reach}")
+    padded_tally, padded_jobs = plan(f"{arguments} --plan {reach}x{reach} --pad {pad}")
+    assert padded_tally == tally and [job[4:] for job in padded_jobs] == [job[4:] for job in jobs]
+    assert padded_jobs != jobs
+    for job, padded in zip(jobs, padded_jobs):
+        for size, grown in zip(job[2:4], padded[2:4]):
+            assert int(size) <= int(grown) <= min(int(size) + 2 * pad, reach), (job, padded)
+
+
 def a_speckled_pipe():
     """12 m at 4 mm, with thousands of specks and pits."""
     words = random.Random(1).choices([NO_ECHO, 400, 1270], [1, 1, 98], k=255 * 3000)
@@ -42,6 +53,8 @@ def a_speckled_pipe():
     tally, jobs = plan("a --plan 40x40")
     assert tally == [12_000 * 1020 - lost, lost, 0], tally
     assert all(int(job[2]) <= 40 and int(job[3]) <= 40 and job[5] == "4x4" for job in jobs)
+    expect_padded("a", 5, 40)
+    expect_padded("a", NINES, 400)
 
     # With this margin, every open patch is near all of the pipe and a long way past it.
     tally, jobs = plan(f"a --plan {NINES}x{NINES} --margin {NINES} --tolerate {NINES}")
@@ -58,6 +71,9 @@ def the_most_jobs():
     assert tally == [2 * MOST, 10_000, 0] and len(jobs) == 10_000
     assert jobs[0] == ["-5000 to -4999", "0 to 1", "1", "1", "1", f"{MOST}x{MOST}", "none"]
 
+    # Each of these jobs already fills the reach.
+    assert plan(f"a --plan 1x1 --scope -5000:{MOST},{MOST - 1}:1 --pad {NINES}") == (tally, jobs)
+
     for scope in "-10001:0,0:1", f"-{NINES}:{NINES}":
         outcome = run(f"a --plan 1x1 --scope {scope}")
         assert outcome.returncode == 2 and outcome.stdout == "" and "jobs" in outcome.stderr
@@ -70,6 +86,12 @@ def the_widest_map():
     tally, jobs = plan(f"a b --plan {NINES}x{NINES}")
     assert tally == [2 * MOST, (2**32 - 2) * MOST, 0]
     assert [int(job[2]) for job in jobs] == [NINES] * 3 + [NINES - 1, 2**32 - 4 * NINES - 1]
+
+    # A lone square at the datum takes the whole reach, with the odd millimeter downstream.
+    _, jobs = plan(f"a b --plan {NINES - 1}x{NINES} --scope 0:1,0:1 --pad {NINES}")
+    assert [job[:5] for job in jobs] == [
+        ["-499999998 to 500000000", "all the way", f"{NINES - 1}", f"{MOST}", "1"]
+    ]
 
 
 def the_most_patches_in_a_line():
