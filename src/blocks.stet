@@ -28,7 +28,9 @@ pub fn shares(
 ) -> List<Share> {
   proved require scope.fits(turn)
   claim if succeeds {
-    result.size <= 10_000 and every share in result { is_within(share.extent, reach) }
+    result.size <= 10_000 and every share in result {
+      is_within(share.extent, reach) and is_rectangle(share.extent, turn)
+    }
   }
 
   claim if succeeds {
@@ -84,7 +86,10 @@ fn result_of(
   spacings: [Spacing],
 ) -> List<Share> {
   proved require scope.fits(turn), are_sound(works, reach, turn)
-  claim result.size <= 10_000 and every share in result { is_within(share.extent, reach) }
+  claim result.size <= 10_000 and every share in result {
+    is_within(share.extent, reach) and is_rectangle(share.extent, turn)
+  }
+
   claim every i in 0..result.size {
     every j in 0..i { are_apart(result[i].extent, result[j].extent, turn) }
   }
@@ -113,7 +118,7 @@ fn result_of(
 
 fn share_of(work: Work, scope: Region, turn: Length) -> Share {
   proved require scope.fits(turn), 0 <= work.around.from < work.around.to <= turn
-  claim result.lost_by == work.lost_by
+  claim result.lost_by == work.lost_by and region.box(result.extent).fits(turn)
   claim result.extent.along.to - result.extent.along.from == work.along.to - work.along.from
   claim result.extent.width == work.around.to - work.around.from
   claim every along: Int {
@@ -297,6 +302,11 @@ pub fn finer(a: u32?, b: u32?, spacings: [Spacing]) -> u32? {
 
 pub spec fn is_within(box: Extent, reach: Reach) -> Bool {
   box.along.to - box.along.from <= reach.length and box.width <= reach.width
+}
+
+// It isn't empty, and goes at most once around.
+pub spec fn is_rectangle(box: Extent, turn: Int) -> Bool {
+  box.along.from < box.along.to and 0 <= box.around_from < turn and 0 < box.width <= turn
 }
 
 pub spec fn are_apart(a: Extent, b: Extent, turn: Int) -> Bool {

@@ -16,6 +16,7 @@ pub data Band { along: Span, pieces: List<Piece> } where along.from < along.to
 pub fn find(map: Mosaic, scope: Region, zones: [Region], tolerable: Mask) -> List<Band> {
   spec turn = map.grid.circumference
   proved require scope.fits(turn), every zone in zones { zone.fits(turn) }
+  claim are_in_order(result)
   claim every along: Int {
     every around: Int {
       every lost_by: u32? {
@@ -29,6 +30,7 @@ pub fn find(map: Mosaic, scope: Region, zones: [Region], tolerable: Mask) -> Lis
   waiting = zones.sorted_by(zone => zone.along.from)
   var bands = List<Band>(), present = List<Region>(), next = 0
   for at in 0..axis.cell_count() {
+    invariant are_in_order(bands) and every band in bands { band.along.to <= axis.edges[at] }
     invariant every zone in present { zones.has(zone) and zone.along.from <= axis.edges[at] }
     invariant every zone in waiting[..next] {
       if axis.edges[at] < zone.along.to { present.has(zone) }
@@ -81,6 +83,9 @@ pub fn find(map: Mosaic, scope: Region, zones: [Region], tolerable: Mask) -> Lis
 
 // The ends of many zones can cut one ring into many bands, so neighbors that are alike are joined.
 fn add_band(edit bands: List<Band>, take band: Band) {
+  proved require are_in_order(bands), run_clockwise(band.pieces)
+  proved require every earlier in bands { earlier.along.to <= band.along.from }
+  claim are_in_order(bands) and every other in bands { other.along.to <= (old band).along.to }
   claim every along: Int {
     every around: Int {
       every lost_by: u32? {
@@ -114,6 +119,7 @@ fn cut_along(map: Mosaic, scope: Region, zones: [Region]) -> Axis {
 fn due_at(map: Mosaic, scope: Region, zones: [Region], tolerable: Mask, along: Int) -> List<Piece> {
   proved require scope.fits(map.grid.circumference)
   proved require every zone in zones { zone.fits(map.grid.circumference) and zone.along.has(along) }
+  claim run_clockwise(result)
   claim every around: Int {
     every lost_by: u32? {
       in_pieces(result, around, lost_by)
@@ -185,6 +191,7 @@ fn due_in_ring(
   wanted: [Span],
 ) -> List<Piece> {
   proved require row < map.cells.size, are_apart(near), are_apart(wanted)
+  claim run_clockwise(result)
   claim every around: Int {
     every lost_by: u32? {
       in_pieces(result, around, lost_by) == any column in 0..map.cells[row].size {
@@ -195,6 +202,7 @@ fn due_in_ring(
 
   var pieces = List<Piece>()
   for column, cell in map.cells[row] {
+    invariant run_clockwise(pieces) and end_by(pieces, map.grid.rings[row].edges[column])
     invariant every around: Int {
       every lost_by: u32? {
         in_pieces(pieces, around, lost_by) == any done in 0..column {
@@ -215,7 +223,9 @@ fn due_in_ring(
 fn is_confirmed(cell: Entry?) -> Bool { cell?.finest.is_lost == false }
 
 fn add_overlaps(edit pieces: List<Piece>, cell: Span, due: [Span], lost_by: u32?) {
-  proved require are_apart(due)
+  proved require are_apart(due), cell.from < cell.to
+  proved require run_clockwise(pieces), end_by(pieces, cell.from)
+  claim run_clockwise(pieces) and end_by(pieces, cell.to)
   claim every around: Int {
     every scan: u32? {
       in_pieces(pieces, around, scan)
@@ -226,6 +236,9 @@ fn add_overlaps(edit pieces: List<Piece>, cell: Span, due: [Span], lost_by: u32?
 
   first = due.partition_point(span => span.to <= cell.from)
   for at in first..due.size {
+    invariant run_clockwise(pieces) and end_by(pieces, cell.to)
+    invariant every later in due[at..] { end_by(pieces, max(later.from, cell.from)) }
+
     if due[at].from >= cell.to { break }
     add_piece(edit pieces, Piece { around: due[at].common(cell), lost_by })
   }
@@ -233,6 +246,10 @@ fn add_overlaps(edit pieces: List<Piece>, cell: Span, due: [Span], lost_by: u32?
 
 // Neighbors share a piece, or a wall that's all lost would need one for every cell.
 fn add_piece(edit pieces: List<Piece>, piece: Piece) {
+  proved require run_clockwise(pieces),
+    end_by(pieces, piece.around.from),
+    piece.around.from < piece.around.to
+  claim run_clockwise(pieces) and end_by(pieces, piece.around.to)
   claim every around: Int {
     every lost_by: u32? {
       in_pieces(pieces, around, lost_by)
@@ -267,12 +284,20 @@ pub fn tolerable_cells(map: Mosaic, rescans: Rescans, tolerance: Int) -> Mask {
 
 // Whether there's due metal in a rectangle that doesn't cross the top.
 pub fn is_any_in(bands: [Band], along: Span, around: Span) -> Bool {
+  proved require are_in_order(bands)
+  claim result == any x in along.from..along.to {
+    any y in around.from..around.to { has_square(bands, x, y) }
+  }
+
   if along.is_empty() or around.is_empty() { return false }
   first = bands.partition_point(band => band.along.to <= along.from)
   for band in bands[first..] {
     if band.along.from >= along.to { break }
     next = band.pieces.partition_point(piece => piece.around.to <= around.from)
-    if band.pieces.get(next) is some(piece) and piece.around.from < around.to { return true }
+    if band.pieces.get(next) is some(piece) and piece.around.from < around.to {
+      prove has_square(bands, max(along.from, band.along.from), max(around.from, piece.around.from))
+      return true
+    }
   }
 
   false
@@ -343,6 +368,31 @@ pub spec fn in_pieces(pieces: [Piece], around: Int, lost_by: u32?) -> Bool {
   any piece in pieces {
     piece.around.from <= around < piece.around.to and piece.lost_by == lost_by
   }
+}
+
+pub spec fn has_square(bands: [Band], along: Int, around: Int) -> Bool {
+  any band in bands {
+    band.along.from <= along < band.along.to
+      and any piece in band.pieces { piece.around.from <= around < piece.around.to }
+  }
+}
+
+// The bands run downstream without overlapping, and each one's pieces run clockwise.
+pub spec fn are_in_order(bands: [Band]) -> Bool {
+  every i in 0..bands.size {
+    run_clockwise(bands[i].pieces) and every j in 0..i { bands[j].along.to <= bands[i].along.from }
+  }
+}
+
+spec fn run_clockwise(pieces: [Piece]) -> Bool {
+  every i in 0..pieces.size {
+    pieces[i].around.from < pieces[i].around.to
+      and every j in 0..i { pieces[j].around.to <= pieces[i].around.from }
+  }
+}
+
+spec fn end_by(pieces: [Piece], position: Int) -> Bool {
+  every piece in pieces { piece.around.to <= position }
 }
 
 spec fn in_spans(spans: [Span], position: Int) -> Bool {

@@ -1,6 +1,6 @@
 // Plans the next shift's scans.
-import ./blocks { Share, are_apart, is_as_fine, is_within, size_of }
-import ./due { Band, Tally }
+import ./blocks { Share, are_apart, is_as_fine, is_rectangle, is_within, size_of }
+import ./due { Band, Tally, are_in_order }
 import ./extent { Extent }
 import ./findings { Limit, Patch, Rescans }
 import ./mosaic { Mosaic }
@@ -109,6 +109,9 @@ pub fn make(map: Mosaic, limit: Limit, spacings: [Spacing], request: Request) ->
       if is_due(map, patches, findings.rescans(map), request, along, around) {
         0 <= around < turn
           and due.in_bands(bands, along, around, map.entry_at(along, around)?.finest.scan)
+          and due.has_square(bands, along, around)
+          and is_in_one_at_most(jobs, along, around, turn)
+          and any job in jobs { job.confirms(map, along, around) }
       }
     }
   }
@@ -118,6 +121,34 @@ pub fn make(map: Mosaic, limit: Limit, spacings: [Spacing], request: Request) ->
 
 // This comes last, so that the pad has no say in a job's patches, its spacing or its place in line.
 fn with_pads(jobs: [Job], bands: [Band], request: Request, turn: Length) -> List<Job> {
+  proved require are_in_order(bands)
+  proved require every job in jobs {
+    is_rectangle(job.extent, turn) and is_within(job.extent, request.reach)
+  }
+
+  claim result.size == jobs.size and every at, job in jobs {
+    result[at].extent == padding.padded(job.extent, request.pad, request.reach, bands, turn)
+      and result[at].spacing == job.spacing
+      and result[at].patches == job.patches
+      and result[at].extent.area == job.extent.area
+      and is_within(result[at].extent, request.reach)
+      and padding.adds_nothing_due(
+        region.box(result[at].extent),
+        region.box(job.extent),
+        bands,
+        turn,
+      )
+  }
+
+  claim if request.pad == 0 { result == jobs }
+  claim every along: Int {
+    every around: Int {
+      if due.has_square(bands, along, around) and is_in_one_at_most(jobs, along, around, turn) {
+        is_in_one_at_most(result, along, around, turn)
+      }
+    }
+  }
+
   jobs.map(job => Job {
     ..job,
     extent: padding.padded(job.extent, request.pad, request.reach, bands, turn),
@@ -146,6 +177,7 @@ fn jobs_for(
 fn due_metal(map: Mosaic, patches: [Patch], rescans: Rescans, request: Request) -> List<Band> {
   proved require request.scope.fits(map.grid.circumference)
   proved require every patch in patches { patch.extent.width > 0 }
+  claim are_in_order(result)
   claim every along: Int {
     every around: Int {
       every lost_by: u32? {
@@ -196,6 +228,7 @@ fn patches_near(
   turn: Length,
 ) -> List<List<Size>> {
   proved require every patch in patches { patch.extent.width > 0 }
+  proved require are_in_order(bands)
   claim result.size == shares.size
 
   var near = List.filled(shares.size, List<Size>())
@@ -216,6 +249,8 @@ fn patches_near(
 
 // It isn't enough for the boxes to overlap, since they may do so only on metal that isn't due.
 fn share_is_near(share: Extent, zone: Region, bands: [Band], turn: Length) -> Bool {
+  proved require are_in_order(bands)
+
   along = share.along.common(zone.along)
   region.box(share)
     .arcs(turn)
