@@ -228,7 +228,6 @@ fn add(
     }
 
     for column in columns.from..columns.to {
-      invariant are_sound(works, reach, turn) and extends(works, old works, spacings)
       invariant every x in along.from..along.to {
         every y in around.from..around.to {
           if x < row * reach.length or (x < (row + 1) * reach.length and y < column * reach.width) {

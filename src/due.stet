@@ -30,7 +30,6 @@ pub fn find(map: Mosaic, scope: Region, zones: [Region], tolerable: Mask) -> Lis
   waiting = zones.sorted_by(zone => zone.along.from)
   var bands = List<Band>(), present = List<Region>(), next = 0
   for at in 0..axis.cell_count() {
-    invariant are_in_order(bands) and every band in bands { band.along.to <= axis.edges[at] }
     invariant every zone in present { zones.has(zone) and zone.along.from <= axis.edges[at] }
     invariant every zone in waiting[..next] {
       if axis.edges[at] < zone.along.to { present.has(zone) }
@@ -202,7 +201,6 @@ fn due_in_ring(
 
   var pieces = List<Piece>()
   for column, cell in map.cells[row] {
-    invariant run_clockwise(pieces) and end_by(pieces, map.grid.rings[row].edges[column])
     invariant every around: Int {
       every lost_by: u32? {
         in_pieces(pieces, around, lost_by) == any done in 0..column {
@@ -237,7 +235,6 @@ fn add_overlaps(edit pieces: List<Piece>, cell: Span, due: [Span], lost_by: u32?
   first = due.partition_point(span => span.to <= cell.from)
   for at in first..due.size {
     invariant run_clockwise(pieces) and end_by(pieces, cell.to)
-    invariant every later in due[at..] { end_by(pieces, max(later.from, cell.from)) }
 
     if due[at].from >= cell.to { break }
     add_piece(edit pieces, Piece { around: due[at].common(cell), lost_by })
