@@ -95,8 +95,9 @@ J3   280 to 300  660 to 800       20    140  2800  10x6     none
 | `--scope FROM:TO[,FROM:TO]` | the metal that was meant to be scanned: along, then clockwise around | the map's stretch, and the whole ring from the top |
 | `--margin MM` | how far around an open patch to scan, at least 1 | 25 |
 | `--tolerate MM2` | the largest area of lost contact that may be left | 0 |
+| `--pad MM` | how much to grow each job on all four sides, at least 0 | 0 |
 
-Numbers are whole, with nine digits at most, and the last three options need `--plan`. Along, FROM is
+Numbers are whole, with nine digits at most, and the last four options need `--plan`. Along, FROM is
 less than TO, and either may be negative or beyond the map. Around, FROM is from 0 to under the
 circumference, TO is from 1 to the circumference, and they differ. A smaller TO crosses the top. A run
 with a wrong value, or with over 10,000 jobs, prints no report and changes no file.
@@ -117,6 +118,25 @@ metal gives one job, the smallest rectangle that holds that metal without crossi
   Scans compare by reading size, and a tie goes to the one named first.
 - Jobs with patches come first, in order of their first patch. Ties, and the other jobs, go by larger
   `Due`, then the smaller start along, then the smaller start around.
+
+`--pad` allows for a scanner that's set down a little off its mark. `Along`, `Around`, `Length` and
+`Width` then give the padded rectangle, which is the one to scan, and nothing else changes. The pad may
+cross the top, a block's edge, the scope's edge or the map's ends, and a job whose sides would meet
+around the pipe goes `all the way`. With `--pad 5`, the jobs above become:
+
+```text
+Job  Along       Around             Length  Width   Due  Spacing  Patches
+J1   95 to 145   495 to 565             50     70  2400  4x4      P2
+J2   275 to 305  800 over top to 5      30    223  4360  10x6     none
+J3   275 to 305  655 to 800             30    145  2800  10x6     none
+```
+
+**A job may get less than the whole pad,** and the plan doesn't point that out:
+- It never grows past the scanner's reach. So one whose `Length` or `Width` is that of the reach may
+  have less pad in that direction, or none.
+- It stops short of another job's due metal, so that each due place stays in exactly one job. That's
+  why J2 and J3 still meet at 800, and scans that are off their marks could leave a sliver there. Pads
+  may overlap on metal that isn't due.
 
 A plan takes up to about as long again as the map and the report, and little more memory, however long
 the scope is. For 12 m of pipe at 4 mm with 7,000 patches and as many specks, the whole run takes a
@@ -187,22 +207,28 @@ panic, and nothing is proved about time or memory.
 
 **Proved of a plan:**
 - The metal that's found to be due is just what the rule above says, for the report's patches and areas.
-- Every due place is in a job, no two jobs overlap, none exceeds the reach, and there are at most 10,000.
+- Whatever the pad, every due place is in exactly one job, no job exceeds the reach, and there are at
+  most 10,000. Without a pad, no two jobs overlap at all.
+- Padding a job keeps all of its metal, its `Due`, spacing and patches, and its place in the order. It
+  adds no metal that's further off than the pad, and a pad of 0 changes nothing. The job gets the whole
+  pad if that fits the reach and takes in no more due metal. These proofs are of the step that pads the
+  jobs. That the rest of the plan takes no notice of the pad is only tested.
 - A job's readings are no larger than the lost reading that counts at any of its due places, so good
   contact at that spacing confirms them.
 - Whatever `--tolerate` is, the jobs hold all of the scope that wasn't scanned, and all metal near an
   open patch that isn't confirmed.
 - Confirmed, due and tolerated add up to the scope. That's because tolerated is worked out as the rest,
   and the areas themselves are only tested.
-- The plan is for the saved map, with the limit, reach, margin and tolerance that were given. It's made
-  before the map is saved, so one that's refused changes no file. The map and the report are made as
-  they are without a plan, and a run that succeeds prints the plan after the report.
+- The plan is for the saved map, with the limit, reach, margin, tolerance and pad that were given. It's
+  made before the map is saved, so one that's refused changes no file. The map and the report are made
+  as they are without a plan, and a run that succeeds prints the plan after the report.
 
 **Only tested:**
-- Of a plan: its text, the three areas, that jobs follow the blocks and are no larger than they have to
-  be, each job's `Due` and `Patches`, which scan gives its spacing, and their order. A slow model checks
-  these on drawn scans and requests, and again scaled up. Examples check how the scope is read, and
-  that a plan is refused only above 10,000 jobs. test/plan.py runs the built program on large ones.
+- Of a plan: its text, the three areas, that unpadded jobs follow the blocks and are no larger than they
+  have to be, each job's `Due` and `Patches`, which scan gives its spacing, and their order. A slow model
+  checks these on drawn scans and requests, and again scaled up. Examples check how the scope is read,
+  and that a plan is refused only above 10,000 jobs. test/plan.py runs the built program on large ones.
+- How much pad a job gets when it can't have all of it. The same model checks that, but not scaled up.
 - The text of the map and of the report. On drawn scans, each line is compared with a slow model
   that works a square millimeter at a time, and again with those scans scaled up to the largest
   spacings and origins. test/limits.py runs the built program on the largest counts.
