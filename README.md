@@ -168,11 +168,14 @@ same number of samples, and every line is swept in the same direction. Numbers a
   one spacing by the other. A scan may cross the top, and may go more than once around.
 
 ## What's proved, and what's tested
-The proofs say what's true of a run that finishes. Only the scan reader is also proved never to
-panic, and nothing is proved about time or memory.
+The proofs say what's true of a run that finishes, and not that good input always gets through. Only
+the scan reader is proved never to panic, and nothing is proved about time or memory.
+
+The proofs are about the values that the program works out. Reading the options is only tested, and
+so is turning those values into the map file and the text of the report and the plan.
 
 **Proved of reading the scans:**
-- A file is accepted if it has the layout above and the right checksum, and refused otherwise.
+- The reader accepts a file if it has the layout above and the right checksum, and refuses any other.
 - A scan has its file's header, and each reading is the word at its line and sample. So a code is
   never taken for a thickness.
 - The map is made of every file that was named, each under its own name. If one can't be read, is
@@ -185,8 +188,9 @@ panic, and nothing is proved about time or memory.
 - A cell has lost contact if a lost reading covers it and no valid one at least as fine does, and
   not otherwise. The scan that's named for it lost contact there, and none that's finer did.
 - A cell's source is a reading that was taken at that place and has that value.
-- The map's lines cover the grid once, and each is made from what every cell under it holds. This
-  proof stops at a line's values. Writing them as CSV, with the word for their state, is only tested.
+- The map's lines cover the grid once, and each is made from what every cell under it holds.
+- A run never succeeds if the save failed. That every line reaches the file, with the right word for
+  its state, is only tested.
 
 **Proved of the patches and the areas to scan again:**
 - Every thin cell is in exactly one patch, and no other cell is in any. Thin cells that touch are in
@@ -201,34 +205,35 @@ panic, and nothing is proved about time or memory.
 - The box of a patch or an area holds all of its cells and is no larger than it has to be, even
   across the top. Its `Area` is the sum of those cells. A patch's scans are their sources, and an
   area's are those named for its lost contact.
-- These proofs stop at the values that the report is made from. Wording them is only tested. It's
-  proved that those values are the findings on the saved map, at the limit that was given, and that
-  a run which succeeds has saved the map and printed all of the report.
+- The report is made from this run's map, at the limit that was given. A run that succeeds has printed
+  all of it.
 
-**Proved of a plan:**
+**Proved of a plan,** for whatever scope it has. That this is the scope that you gave, or else the
+default, is only tested.
 - The metal that's found to be due is just what the rule above says, for the report's patches and areas.
 - Whatever the pad, every due place is in exactly one job, no job exceeds the reach, and there are at
   most 10,000. Without a pad, no two jobs overlap at all.
-- Padding a job keeps all of its metal, its `Due`, spacing and patches, and its place in the order. It
-  adds no metal that's further off than the pad, and a pad of 0 changes nothing. The job gets the whole
-  pad if that fits the reach and takes in no more due metal. These proofs are of the step that pads the
-  jobs. That the rest of the plan takes no notice of the pad is only tested.
-- A job's readings are no larger than the lost reading that counts at any of its due places, so good
-  contact at that spacing confirms them.
+- Padding a job keeps all of its metal, its `Due`, spacing and patches, and its place in the order.
+  No side grows by more than the pad, and a pad of 0 changes nothing. The job gets the whole pad if
+  that fits the reach and takes in no more due metal. It's only tested that a plan's jobs are padded
+  by your `--pad`, and that nothing else in the plan depends on it.
+- A job's spacing is fine enough to clear the lost contact in all of its due metal.
 - Whatever `--tolerate` is, the jobs hold all of the scope that wasn't scanned, and all metal near an
   open patch that isn't confirmed.
 - Confirmed, due and tolerated add up to the scope. That's because tolerated is worked out as the rest,
   and the areas themselves are only tested.
-- The plan is for the saved map, with the limit, reach, margin, tolerance and pad that were given. It's
-  made before the map is saved, so one that's refused changes no file. The map and the report are made
-  as they are without a plan, and a run that succeeds prints the plan after the report.
+- The plan is for this run's map, with the limit, reach, margin and tolerance that were given. One
+  that's refused changes no file.
+- The map and the report are made as they are without a plan, and a run that succeeds prints the plan
+  after the report.
 
 **Only tested:**
-- Of a plan: its text, the three areas, that unpadded jobs follow the blocks and are no larger than they
-  have to be, each job's `Due` and `Patches`, which scan gives its spacing, and their order. A slow model
-  checks these on drawn scans and requests, and again scaled up. Examples check how the scope is read,
-  and that a plan is refused only above 10,000 jobs. test/plan.py runs the built program on large ones.
+- A plan's text, the scope's three areas, and the order of the jobs. Each job's `Due` and `Patches`,
+  and which scan gives its spacing. That unpadded jobs follow the blocks and are no larger than they
+  have to be. A slow model checks these on drawn scans and requests, and again scaled up.
 - How much pad a job gets when it can't have all of it. The same model checks that, but not scaled up.
+- How the scope is read, and that a plan of up to 10,000 jobs isn't refused as too large. Examples check
+  these, and test/plan.py runs the built program on large plans.
 - The text of the map and of the report. On drawn scans, each line is compared with a slow model
   that works a square millimeter at a time, and again with those scans scaled up to the largest
   spacings and origins. test/limits.py runs the built program on the largest counts.
