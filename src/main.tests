@@ -668,3 +668,65 @@ test "pads may overlap on metal that isn't due" with scenarios {
     ]
   })
 }
+
+// A wall of 12.70 with no echo at line 3, sample 1, and one other reading that differs.
+fn wall_with(line: Int, sample: Int, thickness: Thickness) -> Scan {
+  var wall = even_wall()
+  wall.readings[2 * 6] = :lost(:no_echo)
+  wall.readings[(line - 1) * 6 + sample - 1] = :valid(thickness)
+  wall
+}
+
+fn even_wall() -> Scan {
+  Scan { ..drawn(List.filled(5, "999999")), readings: List.filled(30, :valid(1270)) }
+}
+
+fn one_job(areas: Str, job: Str) -> List<Text> {
+  ["In scope: {areas}.", "Jobs: 1", job_headings, job]
+}
+
+const all_tolerated: List<Text> = ["In scope: 2900 confirmed, 0 due, 100 tolerated.", "Jobs: 0"]
+
+test "lost contact that touches a nearly thin wall is due, even across the top" with scenarios {
+  (rim, patches) = each((810, "none"), (899, "none"), (500, "P1"))
+  with_tool(() => {
+    write_file("wall.pws", encode(wall_with(2, 6, u16(rim))))
+    expect tolerating(100, "wall.pws")[1..] == one_job(
+      "2900 confirmed, 100 due, 0 tolerated",
+      "J1|20 to 30|0 to 10|10|10|100|10x10|{patches}",
+    )
+  })
+}
+
+test "only the part of it that's in the scope is due, wherever that wall is" with scenarios {
+  with_tool(() => {
+    write_file("wall.pws", encode(wall_with(2, 6, 810)))
+    expect plan_lines("--plan 60x60 --margin 4 --tolerate 100 --scope 25:50", "wall.pws")[1..]
+      == one_job("1450 confirmed, 50 due, 0 tolerated", "J1|25 to 30|0 to 10|5|10|50|10x10|none")
+  })
+}
+
+test "it's tolerated if that wall is 1 mm over the limit, or doesn't touch it" with scenarios {
+  with_tool(() => {
+    write_file("wall.pws", encode(each(wall_with(2, 6, 900), wall_with(3, 3, 810))))
+    expect tolerating(100, "wall.pws")[1..] == all_tolerated
+  })
+}
+
+test "lost contact that holds a nearly thin wall is due" with scenarios {
+  with_tool(() => {
+    spot = drawn(["99", "99"], along: 20, around: 20, spacing: 5)
+    write_file("spot.pws", encode(Scan { ..spot, readings: List.filled(4, :lost(:no_echo)) }))
+
+    var wall = even_wall()
+    wall.readings[2 * 6 + 2] = :valid(850)
+    write_file("wall.pws", encode(wall))
+    expect tolerating(100, "wall.pws spot.pws")[1..]
+      == one_job("2900 confirmed, 100 due, 0 tolerated", "J1|20 to 30|20 to 30|10|10|100|5x5|none")
+    expect map_has("20,25,20,30,unconfirmed,8.50,wall.pws,3,3")
+
+    wall.readings[2 * 6 + 2] = :valid(900)
+    write_file("wall.pws", encode(wall))
+    expect tolerating(100, "wall.pws spot.pws")[1..] == all_tolerated
+  })
+}
