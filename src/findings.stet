@@ -192,6 +192,13 @@ pub spec fn is_thin(map: Mosaic, place: Place, limit: Limit) -> Bool {
     and thickness < limit.units
 }
 
+// The cell is one of the area's or touches one, and its wall is under the limit plus 1.00 mm.
+pub spec fn Gap.has_worn_wall_at(self, map: Mosaic, place: Place, limit: Limit) -> Bool {
+  thickness_in(map, place) is some(thickness)
+    and thickness < limit.units + 100
+    and any member in @cells { member == place or map.grid.touches(member, place) }
+}
+
 // The cell has a valid reading, and no lost contact.
 pub spec fn is_confirmed(map: Mosaic, place: Place) -> Bool {
   thickness_in(map, place) is not none and not is_lost(map, place)

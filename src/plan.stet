@@ -3,6 +3,7 @@ import ./blocks { Share, are_apart, is_as_fine, is_rectangle, is_within, size_of
 import ./due { Band, Tally, are_in_order }
 import ./extent { Extent }
 import ./findings { Limit, Patch, Rescans }
+import ./grid { Place }
 import ./mosaic { Mosaic }
 import ./padding
 import ./region { Region }
@@ -85,6 +86,18 @@ pub fn make(map: Mosaic, limit: Limit, spacings: [Spacing], request: Request) ->
                 around,
                 circumference,
               )) {
+          any job in result.jobs { job.confirms(map, along, around) }
+        }
+      }
+    }
+  }
+
+  // Whatever is tolerated, the crew is sent to all lost contact in the scope that may hide a pit.
+  claim if succeeds {
+    every along: Int {
+      every around: Int {
+        if request.scope.has(along, around, circumference)
+            and may_be_in_a_pit(map, findings.rescans(map), limit, along, around) {
           any job in result.jobs { job.confirms(map, along, around) }
         }
       }
@@ -294,6 +307,19 @@ pub spec fn is_due(
   not is_valid_at(map, along, around)
     and (is_near_an_open_patch(patches, request.margin, along, around, map.grid.circumference)
       or (request.scope.has(along, around, map.grid.circumference) and not is_in_small_area))
+}
+
+// The square is in an area of lost contact that holds or touches a worn wall.
+spec fn may_be_in_a_pit(
+  map: Mosaic,
+  rescans: Rescans,
+  limit: Limit,
+  along: Int,
+  around: Int,
+) -> Bool {
+  map.grid.place_at(along, around) is some(place) and any gap in rescans.lost_contact {
+    gap.cells.has(place) and any worn: Place { gap.has_worn_wall_at(map, worn, limit) }
+  }
 }
 
 // The map says `valid` there.

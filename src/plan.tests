@@ -4,8 +4,8 @@ import ./plan_model
 import ./request { Reach }
 import ./scan { Scan, Span }
 
-fn plan_of(scans: [Scan], request: Request) -> Plan {
-  make(Mosaic(scans), 5.00, scans.map(source => source.spacing()), request)
+fn plan_of(scans: [Scan], request: Request, limit: Limit = 5.00) -> Plan {
+  make(Mosaic(scans), limit, scans.map(source => source.spacing()), request)
 }
 
 // One block takes in the whole ring, from 0 to `to` along.
@@ -44,6 +44,18 @@ test "the plan for a pitted wall does too" (wall_seed: u64, seed: u64) {
   scans = pitted(wall_seed)
   request = drawn_request(seed, scans[0].circumference)
   expect plan_of(scans, request) == plan_model.plan_for(scans, 500, request)
+}
+
+type LimitInHundredths = Int where 1 <= it <= 1000
+
+test "so does one that tolerates all that it may, at any limit" (
+  wall_seed: u64,
+  seed: u64,
+  limit: LimitInHundredths,
+) {
+  scans = pitted(wall_seed)
+  request = Request { ..drawn_request(seed, scans[0].circumference), tolerance: 1000, margin: 1 }
+  expect plan_of(scans, request, Limit.units(limit)) == plan_model.plan_for(scans, limit, request)
 }
 
 // A scan of a job, at its spacing and with good contact.

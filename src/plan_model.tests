@@ -19,7 +19,7 @@ pub fn verdicts(wall: Wall, limit: Int, request: Request) -> Verdicts {
   small = Set.of(
     wall
       .groups(square => wall.lost(square) is not none)
-      .filter(area => area.size <= request.tolerance)
+      .filter(area => area.size <= request.tolerance and not is_by_a_worn_wall(wall, area, limit))
       .flat_map(area => area)
   )
 
@@ -48,6 +48,13 @@ pub fn verdicts(wall: Wall, limit: Int, request: Request) -> Verdicts {
   }
 
   Verdicts { due, tally }
+}
+
+// A square is among its own neighbors.
+fn is_by_a_worn_wall(wall: Wall, area: [Square], limit: Int) -> Bool {
+  area
+    .flat_map(square => wall.neighbors(square))
+    .any(square => wall.thickness(square) is some(thickness) and thickness < limit + 100)
 }
 
 fn is_near(wall: Wall, square: Square, patch: Patch, margin: Int) -> Bool {
