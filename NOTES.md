@@ -28,7 +28,8 @@ request doesn't mention that rule, so the rule is kept, and those jobs get less 
 9. In a plan, every due place is in exactly one job, and no job exceeds the scanner's reach. Scanning
    each job at its spacing with good contact confirms everything that was due.
 10. Confirmed, due and tolerated metal add up to the scope. Metal that's unscanned, or near an open
-    patch, is never tolerated.
+    patch, is never tolerated. Nor is an area of lost contact that holds or touches a wall under the
+    limit plus 1.00 mm.
 11. Asking for a plan changes nothing in the map or the rest of the report. A run whose plan is
     refused prints no report and changes no file.
 12. A padded job holds all of the metal that it held without the pad. The pad changes nothing in the

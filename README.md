@@ -105,7 +105,12 @@ with a wrong value, or with over 10,000 jobs, prints no report and changes no fi
 Metal is *confirmed* where the map says `valid`. Any other metal, even past the map's ends, is *due* if:
 - it's *near* an open patch, which is within the patch's box grown by the margin on every side, even
   across the top or outside the scope, or
-- it's in the scope, and isn't part of a lost-contact area whose whole `Area` is at most `--tolerate`.
+- it's in the scope, and isn't part of a lost-contact area that may be left.
+
+An area may be left if its whole `Area` is at most `--tolerate`, and it neither holds nor touches a
+*worn* place, whose thickness on the map is under the limit plus 1.00 mm. Thin and unconfirmed places
+count, and so does touching at a corner, across the top or outside the scope. **A pit with a thicker
+rim can still be tolerated,** however deep its middle is.
 
 The rest of the scope is *tolerated*. The report lists lost contact whether or not it's tolerated.
 
@@ -219,7 +224,8 @@ default, is only tested.
   by your `--pad`, and that nothing else in the plan depends on it.
 - A job's spacing is fine enough to clear the lost contact in all of its due metal.
 - Whatever `--tolerate` is, the jobs hold all of the scope that wasn't scanned, and all metal near an
-  open patch that isn't confirmed.
+  open patch that isn't confirmed. If a lost-contact area holds or touches a worn place, they hold all
+  of it that's in the scope.
 - Confirmed, due and tolerated add up to the scope. That's because tolerated is worked out as the rest,
   and the areas themselves are only tested.
 - The plan is for this run's map, with the limit, reach, margin and tolerance that were given. One

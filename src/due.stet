@@ -1,5 +1,5 @@
 // Finds the metal that's due for another scan.
-import ./findings { Rescans }
+import ./findings { Limit, Rescans }
 import ./grid { Axis, Place }
 import ./groups { Mask }
 import ./mosaic { Entry, Mosaic }
@@ -264,16 +264,21 @@ fn add_piece(edit pieces: List<Piece>, piece: Piece) {
   }
 }
 
-// The cells of the lost-contact areas that are no larger than `tolerance`.
-pub fn tolerable_cells(map: Mosaic, rescans: Rescans, tolerance: Int) -> Mask {
+// The cells of the lost-contact areas that are no larger than `tolerance`, and are clear of any
+// worn wall.
+pub fn tolerable_cells(map: Mosaic, rescans: Rescans, limit: Limit, tolerance: Int) -> Mask {
+  proved require rescans.are_on(map)
   claim every place: Place {
-    result.has(place)
-      == any gap in rescans.lost_contact { gap.extent.area <= tolerance and gap.cells.has(place) }
+    result.has(place) == any gap in rescans.lost_contact {
+      gap.is_tolerable(map, limit, tolerance) and gap.cells.has(place)
+    }
   }
 
   var mask = Mask { rows: map.cells.map(row => List.filled(row.size, false)) }
   for gap in rescans.lost_contact {
-    if gap.extent.area <= tolerance { mask.add_all(gap.cells) }
+    if gap.extent.area <= tolerance and not gap.may_hide_a_pit(map, limit) {
+      mask.add_all(gap.cells)
+    }
   }
 
   mask

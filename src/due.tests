@@ -11,7 +11,7 @@ fn due_on(map: Mosaic, scope: Region, margin: Int, tolerance: Int) -> List<Band>
   zones = findings.patches(map, 5.00)
     .filter(patch => patch.may_be_larger)
     .map(patch => region.around_patch(patch.extent, margin, map.grid.circumference))
-  find(map, scope, zones, tolerable_cells(map, findings.rescans(map), tolerance))
+  find(map, scope, zones, tolerable_cells(map, findings.rescans(map), 5.00, tolerance))
 }
 
 test "a union joins spans that meet, and drops empty ones" {

@@ -108,6 +108,8 @@ pub data Gap { cells: List<Place>, extent: Extent, scans: List<u32> }
 pub data Rescans { lost_contact: List<Gap>, not_scanned: List<Gap> }
 
 pub fn rescans(map: Mosaic) -> Rescans {
+  claim result.are_on(map)
+
   // Only a valid reading that's confirmed keeps a cell off the list.
   claim every place: Place {
     result.lost_contact.count(gap => gap.cells.has(place))
@@ -171,6 +173,23 @@ fn gaps(map: Mosaic, mask: Mask) -> List<Gap> {
   })
 }
 
+// A wall is worn if it's less than this above the limit, or is thin.
+const worn_within: Millimeters = 1.00
+
+// Whether an area holds or touches a worn wall, which could be the rim of a pit.
+pub fn Gap.may_hide_a_pit(self, map: Mosaic, limit: Limit) -> Bool {
+  proved require every place in @cells { map.grid.has(place) }
+  claim result == any place: Place { @has_worn_wall_at(map, place, limit) }
+
+  @cells.any(member => map.grid.surroundings(member).any(place => is_worn(map, place, limit)))
+}
+
+fn is_worn(map: Mosaic, place: Place, limit: Limit) -> Bool {
+  // The limit may be too large to add to.
+  map.cells[place.row][place.column]?.reading is some(:valid(thickness))
+    and millimeters(thickness) - worn_within < limit
+}
+
 fn scans_in(map: Mosaic, cells: [Place], scan_of: fn(Entry) -> u32) -> List<u32> {
   claim every scan: u32 {
     result.has(scan) == any place in cells {
@@ -190,6 +209,16 @@ pub spec fn is_thin(map: Mosaic, place: Place, limit: Limit) -> Bool {
   is_on(map, place)
     and map.cells[place.row][place.column]?.reading is some(:valid(thickness))
     and thickness < limit.units
+}
+
+pub spec fn Rescans.are_on(self, map: Mosaic) -> Bool {
+  every gap in @lost_contact {
+    every place in gap.cells { map.grid.has(place) }
+  }
+}
+
+pub spec fn Gap.is_tolerable(self, map: Mosaic, limit: Limit, tolerance: Int) -> Bool {
+  @extent.area <= tolerance and every place: Place { not @has_worn_wall_at(map, place, limit) }
 }
 
 // The cell is one of the area's or touches one, and its wall is under the limit plus 1.00 mm.

@@ -75,3 +75,8 @@ test "the areas to scan again match the model's" (survey: Survey) {
   expect found.lost_contact.map(gap => Gap { ..gap, cells: [] }) == expected.lost_contact
   expect found.not_scanned.map(gap => Gap { ..gap, cells: [] }) == expected.not_scanned
 }
+
+test "any wall is worn at the largest limit" {
+  map = Mosaic([drawn(["9x"])])
+  expect rescans(map).lost_contact[0].may_hide_a_pit(map, Limit.units(Int.max_value()))
+}

@@ -25,8 +25,10 @@ data Options {
   plan: Reach?,       // plan the next scans, for a scanner that reaches this far along and around
   // the metal to plan for, along and then clockwise around (default: all of the map)
   scope: Scope?,
-  margin: Margin?,       // how far around an open patch to scan (default: 25)
-  tolerate: Tolerance?,  // leave an area of lost contact that's no larger than this (default: 0)
+  margin: Margin?,  // how far around an open patch to scan (default: 25)
+  // leave an area of lost contact that's no larger than this, unless it holds or touches a wall
+  // under the limit plus 1 mm (default: 0)
+  tolerate: Tolerance?,
   // grow each job by this much on all four sides, but not past the scanner's reach or onto another
   // job's due metal (default: 0)
   pad: Pad?,

@@ -491,11 +491,11 @@ fn tolerating(area: Int, names: Str) -> List<Text> {
 }
 
 const whole_scope = "0 to 120 along, all the way around."
-const beside_the_pit = "J1|40 to 50|30 to 34|10|4|40|10x10|P1"
+const beside_the_pit = "J1|40 to 50|30 to 40|10|10|100|10x10|P1"
 
 const pit_only: List<Text> = [
   whole_scope,
-  "In scope: 6200 confirmed, 40 due, 960 tolerated.",
+  "In scope: 6200 confirmed, 100 due, 900 tolerated.",
   "Jobs: 1",
   job_headings,
   beside_the_pit,
@@ -507,22 +507,23 @@ test "lost contact is tolerated up to a size, except near an open patch" with sc
     expect rows_for(names)
       == [open_pit, "R1|{lost_middle}", "R2|lost contact|90 to 120|30 to 60|30|30|900|coarse.pws"]
     expect tolerating(900, names) == pit_only
-    expect tolerating(899, names) == [
+    expect tolerating(each(899, 99), names) == [
       whole_scope,
-      "In scope: 6200 confirmed, 940 due, 60 tolerated.",
+      "In scope: 6200 confirmed, 1000 due, 0 tolerated.",
       "Jobs: 2",
       job_headings,
       beside_the_pit,
       lifted,
     ]
 
-    expect tolerating(99, names) == [
-      whole_scope,
-      "In scope: 6200 confirmed, 1000 due, 0 tolerated.",
-      "Jobs: 2",
+    // This margin takes in the first 4 mm of R2.
+    expect plan_lines("--plan 60x60 --margin 44 --tolerate 900", names)[1..] == [
+      "In scope: 6200 confirmed, 220 due, 780 tolerated.",
+      "Jobs: 3",
       job_headings,
-      "J1|40 to 50|30 to 40|10|10|100|10x10|P1",
-      lifted,
+      "J1|-4 to 0|all the way|4|60|240|10x10|P1",
+      "J2|90 to 94|30 to 60|4|30|120|10x10|P1",
+      "J3|40 to 50|30 to 40|10|10|100|10x10|P1",
     ]
   })
 }

@@ -44,6 +44,7 @@ pub fn make(map: Mosaic, limit: Limit, spacings: [Spacing], request: Request) ->
           map,
           findings.patches(map, limit),
           findings.rescans(map),
+          limit,
           request,
           along,
           around,
@@ -62,6 +63,7 @@ pub fn make(map: Mosaic, limit: Limit, spacings: [Spacing], request: Request) ->
           map,
           findings.patches(map, limit),
           findings.rescans(map),
+          limit,
           request,
           along,
           around,
@@ -102,6 +104,16 @@ pub fn make(map: Mosaic, limit: Limit, spacings: [Spacing], request: Request) ->
         }
       }
     }
+  } by {
+    a_pit_is_due(
+      map,
+      findings.patches(map, limit),
+      findings.rescans(map),
+      limit,
+      request,
+      along,
+      around,
+    )
   }
 
   claim if succeeds {
@@ -112,14 +124,14 @@ pub fn make(map: Mosaic, limit: Limit, spacings: [Spacing], request: Request) ->
 
   (scope, turn) = (request.scope, map.grid.circumference)
   patches = findings.patches(map, limit)
-  bands = due_metal(map, patches, findings.rescans(map), request)
+  bands = due_metal(map, patches, findings.rescans(map), limit, request)
   shares = blocks.shares(bands, scope, request.reach, turn, spacings)
     .sorted_by(share => share.extent.along.from)
   near = patches_near(shares, bands, patches, request, turn)
   jobs = jobs_for(shares, near, patches, spacings).sorted_by(job => urgency(job))
   prove every along: Int {
     every around: Int {
-      if is_due(map, patches, findings.rescans(map), request, along, around) {
+      if is_due(map, patches, findings.rescans(map), limit, request, along, around) {
         0 <= around < turn
           and due.in_bands(bands, along, around, map.entry_at(along, around)?.finest.scan)
           and due.has_square(bands, along, around)
@@ -187,7 +199,14 @@ fn jobs_for(
   })
 }
 
-fn due_metal(map: Mosaic, patches: [Patch], rescans: Rescans, request: Request) -> List<Band> {
+fn due_metal(
+  map: Mosaic,
+  patches: [Patch],
+  rescans: Rescans,
+  limit: Limit,
+  request: Request,
+) -> List<Band> {
+  proved require rescans.are_on(map)
   proved require request.scope.fits(map.grid.circumference)
   proved require every patch in patches { patch.extent.width > 0 }
   claim are_in_order(result)
@@ -195,7 +214,7 @@ fn due_metal(map: Mosaic, patches: [Patch], rescans: Rescans, request: Request) 
     every around: Int {
       every lost_by: u32? {
         due.in_bands(result, along, around, lost_by)
-          == (is_due(map, patches, rescans, request, along, around)
+          == (is_due(map, patches, rescans, limit, request, along, around)
             and lost_by == map.entry_at(along, around)?.finest.scan)
       }
     }
@@ -203,7 +222,7 @@ fn due_metal(map: Mosaic, patches: [Patch], rescans: Rescans, request: Request) 
 
   zones = zones_of(patches, request.margin, map.grid.circumference)
 
-  due.find(map, request.scope, zones, due.tolerable_cells(map, rescans, request.tolerance))
+  due.find(map, request.scope, zones, due.tolerable_cells(map, rescans, limit, request.tolerance))
 }
 
 fn zones_of(patches: [Patch], margin: Positive, turn: Length) -> List<Region> {
@@ -295,18 +314,19 @@ pub spec fn is_due(
   map: Mosaic,
   patches: [Patch],
   rescans: Rescans,
+  limit: Limit,
   request: Request,
   along: Int,
   around: Int,
 ) -> Bool {
-  is_in_small_area = map.grid.place_at(along, around) is some(place)
+  is_tolerable = map.grid.place_at(along, around) is some(place)
     and any gap in rescans.lost_contact {
-      gap.extent.area <= request.tolerance and gap.cells.has(place)
+      gap.is_tolerable(map, limit, request.tolerance) and gap.cells.has(place)
     }
 
   not is_valid_at(map, along, around)
     and (is_near_an_open_patch(patches, request.margin, along, around, map.grid.circumference)
-      or (request.scope.has(along, around, map.grid.circumference) and not is_in_small_area))
+      or (request.scope.has(along, around, map.grid.circumference) and not is_tolerable))
 }
 
 // The square is in an area of lost contact that holds or touches a worn wall.
@@ -364,5 +384,26 @@ pub spec fn are_spacings_of(spacings: [Spacing], map: Mosaic) -> Bool {
         size_of(entry.finest.scan, spacings) == entry.finest.size
       }
     }
+  }
+}
+
+// A cell is in only one area, so it can't be tolerated as part of another.
+proof fn a_pit_is_due(
+  map: Mosaic,
+  patches: [Patch],
+  rescans: Rescans,
+  limit: Limit,
+  request: Request,
+  along: Int,
+  around: Int,
+) {
+  require every place: Place {
+    rescans.lost_contact.count(gap => gap.cells.has(place))
+      == if findings.is_lost(map, place) { 1 } else { 0 }
+  }
+
+  claim if request.scope.has(along, around, map.grid.circumference)
+      and may_be_in_a_pit(map, rescans, limit, along, around) {
+    is_due(map, patches, rescans, limit, request, along, around)
   }
 }
