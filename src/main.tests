@@ -128,6 +128,40 @@ test "a scan that's damaged at its start isn't overwritten, and nor are notes" w
   })
 }
 
+const map_header =
+  "along_from_mm,along_to_mm,around_from_mm,around_to_mm,state,thickness_mm,scan,line,sample"
+
+test "a map with a column of remarks isn't overwritten" with scenarios {
+  with_tool(() => {
+    write_file("coarse.pws", sound(60, (0, 0), (30, 30), (3, 2), [(5, 1288)]))
+    remarked = "{map_header},remarks\n0,30,0,30,valid,12.80,coarse.pws,1,1,weld cap\n"
+    write_file("map.csv", remarked)
+    expect run_command("--thin-below 8 --map map.csv coarse.pws") == refusal(2, not_a_map)
+    expect read_file("map.csv") == remarked
+  })
+}
+
+test "a map with Windows line endings is replaced" with scenarios {
+  with_tool(() => {
+    write_file("coarse.pws", sound(60, (0, 0), (30, 30), (3, 2), [(5, 1288)]))
+    write_file("map.csv", "{map_header}\r\n0,30,0,60,not_scanned,,,,\r\n")
+    expect run_command("--thin-below 8 --map map.csv coarse.pws") == CommandResult {
+      stdout: """
+        Joined 1 scan of a pipe 60 mm around, from 0 to 90 mm along.
+        Lengths are in mm and areas in mm2. Around runs clockwise from the top.
+
+        Patches thinner than 8.00 mm: 0
+
+        Areas that need another scan: 0
+
+        """,
+    }
+
+    expect run_command("--thin-below 8 --map fresh.csv coarse.pws").exit_code == 0
+    expect read_file("map.csv") is some(replaced) and read_file("fresh.csv") == replaced
+  })
+}
+
 // How much of a map's first line a drawn file begins with.
 type Likeness = Int where 0 <= it <= 16
 
