@@ -118,13 +118,13 @@ fn save_map(path: Path, map: Mosaic, names: [Text]) {
   claim never uses files except [files.read, io.save_with]
   claim before map_file.write(written, given, _) { written == map and given == names }
 
-  // An ordinary file is replaced only if it was found to be empty, or to begin as a map does.
+  // An ordinary file is replaced only if it was found to be empty, or its first line is a map's.
   claim before io.save_with(saved) {
     any io.stat(asked) returned found {
       asked == saved
         and (found?.kind != :file or every contents: List<u8> {
           if io.holds(saved.display(), contents) {
-            contents.is_empty() or contents.starts_with("along_from_mm,")
+            contents.is_empty() or has_a_maps_first_line(contents)
           }
         })
     }
@@ -153,6 +153,16 @@ fn save_map(path: Path, map: Mosaic, names: [Text]) {
     io.save_with(path, add => map_file.write(map, names, add))
   } catch io.Error(e) {
     fail Failure.output_lost("couldn't save the map: {e}")
+  }
+}
+
+// The header is spelled out again here, so that this shares no slip with the code.
+spec fn has_a_maps_first_line(contents: [u8]) -> Bool {
+  header =
+    "along_from_mm,along_to_mm,around_from_mm,around_to_mm,state,thickness_mm,scan,line,sample"
+  contents.starts_with(header) and {
+    rest = contents[header.size..]
+    rest.is_empty() or rest.starts_with("\n") or rest.starts_with("\r\n")
   }
 }
 

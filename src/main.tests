@@ -162,24 +162,37 @@ test "a map with Windows line endings is replaced" with scenarios {
   })
 }
 
-// How much of a map's first line a drawn file begins with.
-type Likeness = Int where 0 <= it <= 16
-
-test "a file is replaced only if it's empty or begins as a map does" (
-  before: List<u8>?,
-  likeness: Likeness,
-  after: List<u8>,
-) with scenarios {
-  contents = concat([before else [], "along_from_mm,al"[..likeness], after])
+fn expect_replaced_only_if_a_map(contents: [u8]) {
+  (line, rest) = contents.cut('\n')
+  first_line = if rest is none { line } else { line.strip_suffix("\r") else line }
   with_tool(() => {
     write_file("out", contents)
     outcome = run_command("--thin-below 5 --map out left.pws")
-    if contents.is_empty() or contents.starts_with("along_from_mm,") {
+    if contents.is_empty() or first_line == map_header.bytes {
       expect outcome.exit_code == 0 and read_file_bytes("out") != contents
     } else {
       expect outcome.exit_code == 2 and outcome.stdout == "" and read_file_bytes("out") == contents
     }
   })
+}
+
+// How much of a map's first line a drawn file has.
+type Likeness = Int where 0 <= it <= 89
+
+test "a file is replaced only if it's empty or its first line is the header" (
+  before: List<u8>?,
+  likeness: Likeness?,
+  has_line_break: Bool,
+  after: List<u8>,
+) with scenarios {
+  line = concat([before else [], map_header[..likeness else map_header.size]])
+  expect_replaced_only_if_a_map(concat([line, if has_line_break { "\n" } else { "" }, after]))
+}
+
+test "that holds however the first line begins and ends" with scenarios {
+  (start, ending) =
+    (each("", "\u{feff}", "\n"), each("", "\n", "\r\n", "\r", "\r\r\n", " \n", ",\n"))
+  expect_replaced_only_if_a_map("{start}{map_header}{ending}{each("", "0,30\n")}")
 }
 
 test "a map that can't be saved is an error" with scenarios {
