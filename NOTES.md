@@ -21,8 +21,8 @@ request doesn't mention that rule, so the rule is kept, and those jobs get less 
 4. Every thin cell is in exactly one patch. A patch that crosses a scan's edge or the top of the pipe
    is counted once, and patches that don't touch are counted apart.
 5. A damaged scan is refused, and no map is made from the others.
-6. A run never replaces a file that holds anything but an earlier map, and never leaves half a map
-   under the map's name.
+6. A run never replaces a file whose first line isn't the map's header, unless it's empty. It never
+   leaves half a map under the map's name.
 7. A run that exits with 0 has written both the map and the report.
 8. A scan adds cells only to the length of pipe that it reaches.
 9. In a plan, every due place is in exactly one job, and no job exceeds the scanner's reach. Scanning
@@ -53,6 +53,8 @@ request doesn't mention that rule, so the rule is kept, and those jobs get less 
   different lost readings leave them unconfirmed.
 - Lost contact and metal that wasn't scanned are listed as separate areas, even where they touch.
 - `--thin-below` has at most two decimals. More are refused, and not rounded.
+- A file that holds just the header, with no line ending, counts as a map. One with a byte-order mark
+  before the header, or a lone carriage return after it, doesn't.
 - `--map` can't be a pipe. If it names a file that can't be read, nothing is replaced, and the exit
   code is 3.
 - A run that's stopped while it saves leaves a hidden `.NAME.….saving~` file beside the map. The next

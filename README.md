@@ -38,9 +38,10 @@ scan or one with another circumference, 2 for a wrong option, a file that can't 
 over 10,000 jobs, and 3 if output couldn't be written. If the report's reader stops early, as `head`
 does, it may be 141.
 
-`--map` takes a new name, /dev/null, or a file that's empty or begins with `along_from_mm,`, as an
-earlier map does. For any other ordinary file, or the one that the report goes to, the run exits with 2 and
-changes nothing.
+`--map` takes a new name, /dev/null, or a file that's empty or whose whole first line is exactly the
+map's header, with or without a Windows line ending. For any other ordinary file, or the one that the
+report goes to, the run exits with 2 and changes nothing. **Edits below the header aren't noticed,** and
+are lost when the map is replaced, so keep an edited map under another name.
 
 ## The map
 ```text
@@ -250,7 +251,7 @@ default, is only tested.
 - That a kill, a power loss or a failing disk leaves the old map or the new one.
 
 **Checked on every run:** what `--map` names. It's proved that the map is the only file that a run
-saves, and that a file is replaced only if it was found to be empty or to begin as a map does. That's
-looked at just before the save, so a file that another program puts there during the save isn't seen.
-It's also proved that the check for the report's file has passed first. Recognizing that file is only
-tested.
+saves, and that a file is replaced only if it was found to be empty or to have the header as its whole
+first line. That's looked at just before the save, so a file that another program puts there during the
+save isn't seen. It's also proved that the check for the report's file has passed first. Recognizing
+that file is only tested, and so is that an earlier map is accepted.

@@ -90,18 +90,26 @@ fn read_scans(files: [cli.File]) -> List<Scan> {
   scans
 }
 
-fn begins_with(file: io.File, magic: Str) -> Bool {
-  file.read_exact(0, magic.size) is some(start) and start == magic.bytes
+fn has_at(file: io.File, offset: Size, text: Str) -> Bool {
+  file.read_exact(offset, text.size) is some(found) and found == text.bytes
+}
+
+// The line may end with LF, with CR LF or with the file.
+fn has_first_line(file: io.File, line: Str) -> Bool {
+  has_at(file, 0, line)
+    and (file.size() == line.size
+      or has_at(file, line.size, "\n")
+      or has_at(file, line.size, "\r\n"))
 }
 
 fn holds_a_scan(path: Path) -> Bool {
-  io.stat(path)?.kind == :file and begins_with(io.open(path), scan_file.magic)
+  io.stat(path)?.kind == :file and has_at(io.open(path), 0, scan_file.magic)
 }
 
 fn holds_anything_but_a_map(path: Path) -> Bool {
   if io.stat(path)?.kind != :file { return false }
   file = io.open(path)
-  file.size() > 0 and not begins_with(file, map_file.magic)
+  file.size() > 0 and not has_first_line(file, map_file.header)
 }
 
 // Saving replaces a file, so whatever was printed to it afterward would be lost. A device such as

@@ -204,7 +204,7 @@ test "a map that can't be saved is an error" with scenarios {
 
 test "whatever fails, the map is the old one or the new one" with scenarios {
   with_tool(() => {
-    write_file("map.csv", "along_from_mm,and the rest of an earlier map")
+    write_file("map.csv", "{map_header}\nand the rest of an earlier map")
     check_all_or_nothing("--thin-below 5 --map map.csv left.pws right.pws")
   })
 }
@@ -493,13 +493,13 @@ test "a plan that's refused says why, prints no report and changes no file" with
 
   with_tool(() => {
     write_file("ring.pws", sound_ring())
-    write_file("earlier.csv", "along_from_mm,earlier")
+    write_file("earlier.csv", "{map_header}\nearlier")
     for map in ["map.csv", "earlier.csv"] {
       outcome = run_command("--thin-below 8 --map {map} {options} ring.pws")
       expect outcome.exit_code == 2 and outcome.stdout == "" and outcome.stderr.contains(reason)
     }
 
-    expect read_file("map.csv") is none and read_file("earlier.csv") == "along_from_mm,earlier"
+    expect read_file("map.csv") is none and read_file("earlier.csv") == "{map_header}\nearlier"
   })
 }
 

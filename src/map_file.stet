@@ -4,11 +4,9 @@ import ./grid { Axis }
 import ./mosaic { Entry, Mosaic, Source }
 import ./scan { Reading, Span, millimeters }
 
-// Every map begins with this, which is how an earlier one is known.
-pub const magic = "along_from_mm,"
-
-const header =
-  "along_from_mm,along_to_mm,around_from_mm,around_to_mm,state,thickness_mm,scan,line,sample\n"
+// Every map's first line, which is how an earlier one is known.
+pub const header =
+  "along_from_mm,along_to_mm,around_from_mm,around_to_mm,state,thickness_mm,scan,line,sample"
 
 // Passes the file to `add` a row of the grid at a time. `names` has a name for each scan.
 pub fn write<E>(map: Mosaic, names: [Text], add: fn([u8]) fails E) {
@@ -27,7 +25,7 @@ pub fn write<E>(map: Mosaic, names: [Text], add: fn([u8]) fails E) {
   claim if succeeds { write_ring.calls.size == map.cells.size }
 
   fields = names.map(name => name_field(name))
-  var out: Text = header
+  var out = "{header}\n"
   for row, cells in map.cells {
     write_ring(edit out, map.grid.along.span(row), map.grid.rings[row], cells, fields)
     add(out)

@@ -15,6 +15,8 @@ sys.dont_write_bytecode = True
 sys.path.insert(0, os.path.join(os.path.dirname(__file__), "..", "examples"))
 from make_scans import CLOCKWISE, DOWNSTREAM, write_scan
 
+HEADER = "along_from_mm,along_to_mm,around_from_mm,around_to_mm,state,thickness_mm,scan,line,sample\n"
+
 # Each name, and the file that it leads to.
 FILES = {
     "a": "a",
@@ -32,7 +34,7 @@ def set_up():
     write_scan("scan", (0, 0), (CLOCKWISE, 10, 2), (DOWNSTREAM, 10, 2), lambda *_: 400)
     os.mkdir("folder")
     for name in "a", "folder/a":
-        Path(name).write_text("along_from_mm,earlier\n")
+        Path(name).write_text(HEADER + "earlier\n")
     os.symlink("a", "soft")
     os.link("a", "hard")
     os.symlink("new", "dangling")
