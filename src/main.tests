@@ -467,7 +467,7 @@ test "a scope may be far longer than the map" with scenarios {
       In scope: 5400 confirmed, 107999994600 due, 0 tolerated.
       Jobs: 2
       Job  Along                   Around          Length  Width          Due  Spacing  Patches
-      J1   -900000000 to 99999999  all the way  999999999     60  59999994540  30x30    none
+      J1   -900000000 to 99999999  all the way  999999999     60  59999994540  27x30    none
       J2   99999999 to 900000000   all the way  800000001     60  48000000060  30x30    none
 
       """
@@ -714,6 +714,66 @@ test "pads may overlap on metal that isn't due" with scenarios {
       "J1|15 to 75|15 to 105|60|90|400|20x10|none",
       "J2|65 to 125|15 to 105|60|90|400|20x10|none",
     ]
+  })
+}
+
+test "a job's spacing is lowered until whole readings fit the reach" with scenarios {
+  with_tool(() => {
+    write_file("strip.pws", sound(60, (0, 0), (10, 6), (2, 10), [(0, 1307)]))
+    expect with_plan("--plan 25x40 --scope 0:70", "strip.pws") == """
+      Joined 1 scan of a pipe 60 mm around, from 0 to 20 mm along.
+      Lengths are in mm and areas in mm2. Around runs clockwise from the top.
+
+      Patches thinner than 8.00 mm: 0
+
+      Areas that need another scan: 0
+
+      Scope: 0 to 70 along, all the way around.
+      In scope: 1200 confirmed, 3000 due, 0 tolerated.
+      Jobs: 6
+      Job  Along     Around    Length  Width   Due  Spacing  Patches
+      J1   25 to 50  0 to 40       25     40  1000  5x5      none
+      J2   50 to 70  0 to 40       20     40   800  10x5     none
+      J3   25 to 50  40 to 60      25     20   500  5x6      none
+      J4   50 to 70  40 to 60      20     20   400  10x6     none
+      J5   20 to 25  0 to 40        5     40   200  10x5     none
+      J6   20 to 25  40 to 60       5     20   100  10x6     none
+
+      """
+  })
+}
+
+test "it's the largest that fits, which needn't divide the job or the reach" with scenarios {
+  with_tool(() => {
+    write_file("sjø.pws", sound(120, (0, 0), (10, 30), (3, 4), [(0, 1314), (5, 512)]))
+    expect with_plan("--plan 25x20 --scope -23:0,0:15", "sjø.pws") == """
+      Joined 1 scan of a pipe 120 mm around, from 0 to 30 mm along.
+      Lengths are in mm and areas in mm2. Around runs clockwise from the top.
+
+      Patches thinner than 8.00 mm: 1
+      Patch  Thinnest  At      Along     Around    Length  Width  Area  Edge    Scans
+      P1         5.12  10, 30  10 to 20  30 to 60      10     30   300  closed  sjø.pws
+
+      Areas that need another scan: 0
+
+      Scope: -23 to 0 along, 0 to 15 around.
+      In scope: 0 confirmed, 345 due, 0 tolerated.
+      Jobs: 1
+      Job  Along     Around   Length  Width  Due  Spacing  Patches
+      J1   -23 to 0  0 to 15      23     15  345  8x20     none
+
+      """
+  })
+}
+
+test "a pad stops at as many whole readings as fit the reach" with scenarios {
+  with_a_gap(() => {
+    expect with_plan("--plan 30x55 --scope 0:90,40:80 --pad 10", "a.pws b.pws")
+      == before_the_gaps_job + """
+        Job  Along     Around    Length  Width  Due  Spacing  Patches
+        J1   35 to 55  35 to 85      20     50  400  20x10    none
+
+        """
   })
 }
 

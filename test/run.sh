@@ -53,3 +53,7 @@ code=0
 "$PROGRAM" --thin-below 8 --map notes.txt left.pws >> notes.txt 2> err || code=$?
 [ "$code" = 2 ]
 grep -q "where the report goes" err
+
+# README.md's three scans have a coarsest spacing of 10x6, and 400 mm isn't a whole number of sixes.
+"$PROGRAM" --thin-below 8 --map map.csv --plan 200x400 --scope 0:1000 right.pws bottom.pws left.pws > plan
+[ "$(grep -Ec '^J.* 400 +[0-9]+ +10x5 ' plan)" = 8 ]
