@@ -1,5 +1,5 @@
 // Plans the next shift's scans.
-import ./blocks { Share, are_apart, is_as_fine, is_rectangle, is_within, size_of }
+import ./blocks { Share, are_apart, can_be_scanned, is_as_fine, is_rectangle, is_within, size_of }
 import ./due { Band, Tally, are_in_order }
 import ./extent { Extent }
 import ./findings { Limit, Patch, Rescans }
@@ -25,6 +25,11 @@ pub fn make(map: Mosaic, limit: Limit, spacings: [Spacing], request: Request) ->
   // No job exceeds the reach.
   claim if succeeds {
     result.jobs.size <= 10_000 and every job in result.jobs { is_within(job.extent, request.reach) }
+  }
+
+  // Whatever the pad, nor do the whole readings that it takes to cover one.
+  claim if succeeds {
+    every job in result.jobs { can_be_scanned(job.extent, job.spacing, request.reach) }
   }
 
   // Without a pad, no two jobs overlap.

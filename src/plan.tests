@@ -78,6 +78,9 @@ fn expect_all_confirmed(scans: [Scan], request: Request) {
   for job in jobs {
     expect job.extent.along.size() <= request.reach.length
       and job.extent.width <= request.reach.width
+    Scan { lines, samples, .. } = carried_out(job, turn)
+    expect lines.count * lines.spacing <= request.reach.length
+      and samples.count * samples.spacing <= request.reach.width
   }
 
   afterward = Wall(scans + jobs.map(job => carried_out(job, turn)))

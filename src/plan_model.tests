@@ -6,7 +6,7 @@ import ./findings { Patch }
 import ./model { Square, Wall }
 import ./plan { Job, Plan }
 import ./request { Request }
-import ./scan { Scan, Spacing, Span }
+import ./scan { Length, Scan, Spacing, Span }
 
 // A square that's due. `patches` are the positions of the open ones that it's near.
 pub data Due { square: Square, patches: List<Int>, lost_by: Int? }
@@ -96,6 +96,27 @@ pub fn box_of(wall: Wall, request: Request, block: [Due]) -> Extent {
 }
 
 pub fn plan_for(scans: [Scan], limit: Int, request: Request) -> Plan {
+  (draft, wall) = (draft_for(scans, limit, request), Wall(scans))
+  due = verdicts(wall, limit, request).due
+  Plan {
+    ..draft,
+    jobs: draft.jobs.map(job => {
+      spacing = Spacing {
+        along: lowered(
+          job.spacing.along,
+          job.extent.along.to - job.extent.along.from,
+          request.reach.length,
+        ),
+        around: lowered(job.spacing.around, job.extent.width, request.reach.width),
+      }
+
+      Job { ..job, spacing, extent: padded(job.extent, spacing, request, due, wall.circumference) }
+    }),
+  }
+}
+
+// The plan before any spacing is lowered or any job padded.
+pub fn draft_for(scans: [Scan], limit: Int, request: Request) -> Plan {
   wall = Wall(scans)
   (found, patches) = (verdicts(wall, limit, request), wall.patches(limit))
   jobs = by_block(wall, request, found.due).map(block => {
@@ -121,11 +142,19 @@ pub fn plan_for(scans: [Scan], limit: Int, request: Request) -> Plan {
   Plan {
     scope: request.scope,
     tally: found.tally,
-    jobs: (with_patches + ordered.filter(job => job.patches.size == 0)).map(job => Job {
-      ..job,
-      extent: padded(job.extent, request, found.due, wall.circumference),
-    }),
+    jobs: with_patches + ordered.filter(job => job.patches.size == 0),
   }
+}
+
+fn whole_readings_fit(distance: Int, spacing: Int, reach: Int) -> Bool {
+  (distance + spacing - 1) / spacing * spacing <= reach
+}
+
+// Tries each whole number in turn.
+pub fn lowered(chosen: Length, distance: Int, reach: Int) -> Length {
+  var spacing = chosen
+  while not whole_readings_fit(distance, spacing, reach) { spacing -= 1 }
+  spacing
 }
 
 pub fn holds(box: Extent, square: Square, circumference: Int) -> Bool {
@@ -134,7 +163,13 @@ pub fn holds(box: Extent, square: Square, circumference: Int) -> Bool {
 }
 
 // Opposite sides take turns to move out by a millimeter, unless that would break a rule.
-fn padded(tight: Extent, request: Request, due: [Due], circumference: Int) -> Extent {
+fn padded(
+  tight: Extent,
+  spacing: Spacing,
+  request: Request,
+  due: [Due],
+  circumference: Int,
+) -> Extent {
   var box = tight
   for sides in [[(0, 1, 0, 0), (1, 0, 0, 0)], [(0, 0, 0, 1), (0, 0, 1, 0)]] {
     for _ in 0..request.pad {
@@ -146,8 +181,12 @@ fn padded(tight: Extent, request: Request, due: [Due], circumference: Int) -> Ex
           width: box.width + counterclockwise + clockwise,
         }
 
-        if larger.along.to - larger.along.from <= request.reach.length
-            and larger.width <= request.reach.width
+        if whole_readings_fit(
+          larger.along.to - larger.along.from,
+          spacing.along,
+          request.reach.length,
+        )
+            and whole_readings_fit(larger.width, spacing.around, request.reach.width)
             and larger.width <= circumference
             and due.count(one => holds(larger, one.square, circumference)) == tight.area {
           box = larger

@@ -165,7 +165,8 @@ fn zoomed(small: Request, zoom: Zoom) -> Request {
   }
 }
 
-// The lines of a zoomed plan, from the model's small one and with none of the report's code.
+// The lines of a zoomed plan, from the model's small draft and with none of the report's code. A
+// spacing is lowered only after the zoom, since there are more whole numbers to choose from then.
 fn expected_plan(small: Plan, request: Request, zoom: Zoom, circumference: Int) -> List<Text> {
   (scope, tally, factor) = (request.scope, small.tally, zoom.around)
   square = factor * factor
@@ -184,9 +185,11 @@ fn expected_plan(small: Plan, request: Request, zoom: Zoom, circumference: Int) 
 
   for at, job in small.jobs {
     patches = job.patches.map(number => "P{number + 1}").join(", ")
+    (length, width) = (job.extent.along.size() * factor, job.extent.width * factor)
+    along = plan_model.lowered(job.spacing.along * factor, length, request.reach.length)
+    around = plan_model.lowered(job.spacing.around * factor, width, request.reach.width)
     lines.push(
-      "J{at + 1}|{box(job.extent, zoom, circumference)}|"
-        + "{job.spacing.along * factor}x{job.spacing.around * factor}|"
+      "J{at + 1}|{box(job.extent, zoom, circumference)}|{along}x{around}|"
         + if patches == "" { "none" } else { patches }
     )
   }
@@ -201,7 +204,7 @@ test "a plan reads as the model's does, at any scale and distance from the datum
   shift: Shift,
 ) {
   small = drawn_request(seed, survey.circumference)
-  modeled = plan_model.plan_for(survey.scans(), 500, small)
+  modeled = plan_model.draft_for(survey.scans(), 500, small)
   for zoom in [Zoom {}, Zoom { along: factor, around: factor, shift }] {
     (scans, request) = (zoom.scans(survey.scans()), zoomed(small, zoom))
     turn = scans[0].circumference
