@@ -25,8 +25,9 @@ request doesn't mention that rule, so the rule is kept, and those jobs get less 
    leaves half a map under the map's name.
 7. A run that exits with 0 has written both the map and the report.
 8. A scan adds cells only to the length of pipe that it reaches.
-9. In a plan, every due place is in exactly one job, and no job exceeds the scanner's reach. Scanning
-   each job at its spacing with good contact confirms everything that was due.
+9. In a plan, every due place is in exactly one job. Whatever the pad, whole readings at a job's
+   spacing cover it within the scanner's reach, and with good contact they confirm everything in it
+   that was due.
 10. Confirmed, due and tolerated metal add up to the scope. Metal that's unscanned, or near an open
     patch, is never tolerated. Nor is an area of lost contact that holds or touches a wall under the
     limit plus 1.00 mm.
@@ -71,7 +72,8 @@ request doesn't mention that rule, so the rule is kept, and those jobs get less 
   that.
 - When jobs are put in order, a start around is measured from the top, as it's printed, and not from
   the scope's FROM.
-- A job's spacing may be larger than the job, or than the reach.
+- A job's spacing may be larger than the job.
+- Whole readings that go more than once around the pipe count in full against the reach.
 - A job that can't have its whole pad gets as much as rule 9 allows, first along the pipe and then
   around it. So another job's due metal that's only off a corner cuts the pad around, and not along.
 - Where the reach cuts a pad, opposite sides share what's left evenly, and one takes what the other

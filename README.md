@@ -121,7 +121,10 @@ metal gives one job, the smallest rectangle that holds that metal without crossi
 - `Due` is the area of that metal, and `Patches` lists the open patches that any of it is near.
 - `Spacing`, along by around, is that of the finest scan among those patches' `Scans` and the scans
   whose lost readings count at the job's due places. If there are none, it's that of the coarsest scan.
-  Scans compare by reading size, and a tie goes to the one named first.
+  Scans compare by reading size, and a tie goes to the one named first. Then, along and around
+  separately, if covering the unpadded job with whole readings would exceed the reach, that spacing is
+  lowered to the largest whole number at which it wouldn't. So with a reach of 400, a job that's 400 wide
+  gets 5 in place of 6.
 - Jobs with patches come first, in order of their first patch. Ties, and the other jobs, go by larger
   `Due`, then the smaller start along, then the smaller start around.
 
@@ -138,8 +141,9 @@ J3   275 to 305  655 to 800             30    145  2800  10x6     none
 ```
 
 **A job may get less than the whole pad,** and the plan doesn't point that out:
-- It never grows past the scanner's reach. So one whose `Length` or `Width` is that of the reach may
-  have less pad in that direction, or none.
+- It stops at as many whole readings as fit the scanner's reach, which is 396 mm for a reach of 400 at a
+  spacing of 6. So one whose `Length` or `Width` is at that limit may have less pad in that direction,
+  or none.
 - It stops short of another job's due metal, so that each due place stays in exactly one job. That's
   why J2 and J3 still meet at 800, and scans that are off their marks could leave a sliver there. Pads
   may overlap on metal that isn't due.
@@ -217,12 +221,12 @@ so is turning those values into the map file and the text of the report and the 
 **Proved of a plan,** for whatever scope it has. That this is the scope that you gave, or else the
 default, is only tested.
 - The metal that's found to be due is just what the rule above says, for the report's patches and areas.
-- Whatever the pad, every due place is in exactly one job, no job exceeds the reach, and there are at
-  most 10,000. Without a pad, no two jobs overlap at all.
+- Whatever the pad, every due place is in exactly one job, whole readings at a job's spacing cover it
+  within the reach, and there are at most 10,000 jobs. Without a pad, no two overlap at all.
 - Padding a job keeps all of its metal, its `Due`, spacing and patches, and its place in the order.
   No side grows by more than the pad, and a pad of 0 changes nothing. The job gets the whole pad if
-  that fits the reach and takes in no more due metal. It's only tested that a plan's jobs are padded
-  by your `--pad`, and that nothing else in the plan depends on it.
+  that fits the reach in whole readings, and takes in no more due metal. It's only tested that a plan's
+  jobs are padded by your `--pad`, and that nothing else in the plan depends on it.
 - A job's spacing is fine enough to clear the lost contact in all of its due metal.
 - Whatever `--tolerate` is, the jobs hold all of the scope that wasn't scanned, and all metal near an
   open patch that isn't confirmed. If a lost-contact area holds or touches a worn place, they hold all
@@ -236,8 +240,9 @@ default, is only tested.
 
 **Only tested:**
 - A plan's text, the scope's three areas, and the order of the jobs. Each job's `Due` and `Patches`,
-  and which scan gives its spacing. That unpadded jobs follow the blocks and are no larger than they
-  have to be. A slow model checks these on drawn scans and requests, and again scaled up.
+  which scan gives its spacing, and that it's lowered no further than it has to be. That unpadded jobs
+  follow the blocks and are no larger than they have to be. A slow model checks these on drawn scans and
+  requests, and again scaled up.
 - How much pad a job gets when it can't have all of it. The same model checks that, but not scaled up.
 - How the scope is read, and that a plan of up to 10,000 jobs isn't refused as too large. Examples check
   these, and test/plan.py runs the built program on large plans.

@@ -303,15 +303,6 @@ pub spec fn is_within(box: Extent, reach: Reach) -> Bool {
   box.along.to - box.along.from <= reach.length and box.width <= reach.width
 }
 
-// Whole readings at this spacing cover the box without exceeding the reach.
-pub spec fn can_be_scanned(box: Extent, spacing: Spacing, reach: Reach) -> Bool {
-  covered(box.along.to - box.along.from, spacing.along) <= reach.length
-    and covered(box.width, spacing.around) <= reach.width
-}
-
-// How far the fewest whole readings that cover a distance go.
-pub spec fn covered(distance: Int, spacing: Length) -> Int { distance.ceil_div(spacing) * spacing }
-
 // It isn't empty, and goes at most once around.
 pub spec fn is_rectangle(box: Extent, turn: Int) -> Bool {
   box.along.from < box.along.to and 0 <= box.around_from < turn and 0 < box.width <= turn

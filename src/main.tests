@@ -701,9 +701,9 @@ test "a pad may cross a block's edge, and the jobs keep their order" with scenar
 test "a pad stops at the scanner's reach, and at another job's due metal" with scenarios {
   with_a_gap(() => {
     expect plan_lines("--plan 50x44 --scope 0:110,40:80 --pad 5", "a.pws b.pws")[4..] == [
-      "J1|35 to 55|38 to 82|20|44|400|20x10|none",
-      "J2|85 to 100|38 to 82|15|44|400|20x10|none",
-      "J3|100 to 115|38 to 82|15|44|400|20x10|none",
+      "J1|35 to 55|40 to 80|20|40|400|20x10|none",
+      "J2|85 to 100|40 to 80|15|40|400|20x10|none",
+      "J3|100 to 115|40 to 80|15|40|400|20x10|none",
     ]
   })
 }

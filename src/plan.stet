@@ -1,5 +1,6 @@
 // Plans the next shift's scans.
-import ./blocks { Share, are_apart, can_be_scanned, is_as_fine, is_rectangle, is_within, size_of }
+import ./blocks { Share, are_apart, is_as_fine, is_rectangle, is_within, size_of }
+import ./coverage { can_be_scanned }
 import ./due { Band, Tally, are_in_order }
 import ./extent { Extent }
 import ./findings { Limit, Patch, Rescans }
@@ -7,7 +8,7 @@ import ./grid { Place }
 import ./mosaic { Mosaic }
 import ./padding
 import ./region { Region }
-import ./request { Positive, Request }
+import ./request { Positive, Reach, Request }
 import ./scan { Length, Spacing }
 
 // The extent is the rectangle to scan, pad and all, but its area is that of the due metal.
@@ -133,7 +134,7 @@ pub fn make(map: Mosaic, limit: Limit, spacings: [Spacing], request: Request) ->
   shares = blocks.shares(bands, scope, request.reach, turn, spacings)
     .sorted_by(share => share.extent.along.from)
   near = patches_near(shares, bands, patches, request, turn)
-  jobs = jobs_for(shares, near, patches, spacings).sorted_by(job => urgency(job))
+  jobs = jobs_for(shares, near, patches, spacings, request.reach).sorted_by(job => urgency(job))
   prove every along: Int {
     every around: Int {
       if is_due(map, patches, findings.rescans(map), limit, request, along, around) {
@@ -153,15 +154,22 @@ pub fn make(map: Mosaic, limit: Limit, spacings: [Spacing], request: Request) ->
 fn with_pads(jobs: [Job], bands: [Band], request: Request, turn: Length) -> List<Job> {
   proved require are_in_order(bands)
   proved require every job in jobs {
-    is_rectangle(job.extent, turn) and is_within(job.extent, request.reach)
+    is_rectangle(job.extent, turn) and can_be_scanned(job.extent, job.spacing, request.reach)
   }
 
   claim result.size == jobs.size and every at, job in jobs {
-    result[at].extent == padding.padded(job.extent, request.pad, request.reach, bands, turn)
+    result[at].extent == padding.padded(
+      job.extent,
+      request.pad,
+      coverage.usable(request.reach, job.spacing),
+      bands,
+      turn,
+    )
       and result[at].spacing == job.spacing
       and result[at].patches == job.patches
       and result[at].extent.area == job.extent.area
       and is_within(result[at].extent, request.reach)
+      and can_be_scanned(result[at].extent, job.spacing, request.reach)
       and padding.adds_nothing_due(
         region.box(result[at].extent),
         region.box(job.extent),
@@ -181,7 +189,13 @@ fn with_pads(jobs: [Job], bands: [Band], request: Request, turn: Length) -> List
 
   jobs.map(job => Job {
     ..job,
-    extent: padding.padded(job.extent, request.pad, request.reach, bands, turn),
+    extent: padding.padded(
+      job.extent,
+      request.pad,
+      coverage.usable(request.reach, job.spacing),
+      bands,
+      turn,
+    ),
   })
 }
 
@@ -191,15 +205,27 @@ fn jobs_for(
   near: [List<Size>],
   patches: [Patch],
   spacings: [Spacing],
+  reach: Reach,
 ) -> List<Job> {
+  proved require every share in shares {
+    share.extent.along.from < share.extent.along.to
+      and share.extent.width > 0
+      and is_within(share.extent, reach)
+  }
+
   claim result.size == shares.size and every at, share in shares {
     result[at].extent == share.extent
+      and can_be_scanned(share.extent, result[at].spacing, reach)
       and if share.lost_by is some(scan) { result[at].reading_size() <= size_of(scan, spacings) }
   }
 
   List.filled_by(shares.size, at => Job {
     extent: shares[at].extent,
-    spacing: spacing_for(shares[at].lost_by, near[at], patches, spacings),
+    spacing: coverage.lowered(
+      spacing_for(shares[at].lost_by, near[at], patches, spacings),
+      shares[at].extent,
+      reach,
+    ),
     patches: near[at],
   })
 }

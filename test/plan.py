@@ -41,8 +41,9 @@ def expect_padded(arguments, pad, reach):
     assert padded_tally == tally and [job[4:] for job in padded_jobs] == [job[4:] for job in jobs]
     assert padded_jobs != jobs
     for job, padded in zip(jobs, padded_jobs):
-        for size, grown in zip(job[2:4], padded[2:4]):
-            assert int(size) <= int(grown) <= min(int(size) + 2 * pad, reach), (job, padded)
+        for size, grown, spacing in zip(job[2:4], padded[2:4], job[5].split("x")):
+            usable = reach - reach % int(spacing)
+            assert int(size) <= int(grown) <= min(int(size) + 2 * pad, usable), (job, padded)
 
 
 def a_speckled_pipe():
@@ -69,7 +70,7 @@ def the_most_jobs():
 
     tally, jobs = plan(f"a --plan 1x1 --scope -5000:{MOST},{MOST - 1}:1")
     assert tally == [2 * MOST, 10_000, 0] and len(jobs) == 10_000
-    assert jobs[0] == ["-5000 to -4999", "0 to 1", "1", "1", "1", f"{MOST}x{MOST}", "none"]
+    assert jobs[0] == ["-5000 to -4999", "0 to 1", "1", "1", "1", "1x1", "none"]
 
     # Each of these jobs already fills the reach.
     assert plan(f"a --plan 1x1 --scope -5000:{MOST},{MOST - 1}:1 --pad {NINES}") == (tally, jobs)
@@ -77,6 +78,13 @@ def the_most_jobs():
     for scope in "-10001:0,0:1", f"-{NINES}:{NINES}":
         outcome = run(f"a --plan 1x1 --scope {scope}")
         assert outcome.returncode == 2 and outcome.stdout == "" and "jobs" in outcome.stderr
+
+
+def the_most_lowering():
+    """Each job fills a reach whose length is prime, so its spacing along falls from the largest to 1."""
+    write_scan("a", MOST, (0, 0), (CLOCKWISE, MOST, 1), (DOWNSTREAM, MOST, 1), [900])
+    _, jobs = plan("a --plan 99991x65537 --scope -999910000:0")
+    assert len(jobs) == 10_000 and all(job[5] == f"1x{MOST}" for job in jobs)
 
 
 def the_widest_map():
@@ -106,5 +114,6 @@ def the_most_patches_in_a_line():
 
 a_speckled_pipe()
 the_most_jobs()
+the_most_lowering()
 the_widest_map()
 the_most_patches_in_a_line()
