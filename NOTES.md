@@ -1,15 +1,7 @@
 # Notes
 
 ## Open questions about the spec
-`--pad` was asked to grow every job on all four sides, which on some plans would break rule 9. The
-request doesn't mention that rule, so the rule is kept, and those jobs get less pad without a warning.
-1. **May a pad cover another job's due metal?** Today it stops short of it, so that each due place is
-   in exactly one job. But where due metal runs across a block's edge, neither job has a pad at that
-   seam, and scans that are off their marks can leave a sliver there for the next plan. Letting them
-   overlap would only scan that metal twice, but rule 9 would have to say "at least one job".
-2. **Should blocks be made smaller, to leave room for the pad?** Today a job grows only as far as the
-   scanner's reach, so one that fills its block gets no pad. Smaller blocks would change the jobs and
-   their `Due`, which rule 12 forbids.
+None.
 
 ## Rules that must always hold
 1. Where valid readings overlap, the map shows the thinnest. Lost contact never takes a thin reading
@@ -74,6 +66,9 @@ request doesn't mention that rule, so the rule is kept, and those jobs get less 
   the scope's FROM.
 - A job's spacing may be larger than the job.
 - Whole readings that go more than once around the pipe count in full against the reach.
+- A pad stops short of another job's due metal. So where due metal runs across a block's edge, neither
+  job has a pad at that seam.
+- Blocks don't shrink to leave room for a pad, so a job that fills its block gets none.
 - A job that can't have its whole pad gets as much as rule 9 allows, first along the pipe and then
   around it. So another job's due metal that's only off a corner cuts the pad around, and not along.
 - Where the reach cuts a pad, opposite sides share what's left evenly, and one takes what the other
