@@ -3,6 +3,7 @@ import server/scenarios {
   CommandResult, check_all_or_nothing, check_concurrent, read_file, read_file_bytes, run_command,
   write_file,
 }
+import system
 import ./helpers { columns, drawn, encode, travel }
 import ./scan { Count, Length, Reading, Scan, Thickness }
 
@@ -90,6 +91,20 @@ test "a refused scan leaves an earlier map as it was, wherever it's named" with 
       expect outcome.stderr.contains(bad)
       expect read_file("map.csv") == earlier
     }
+  })
+}
+
+test "a scan whose name isn't UTF-8 is refused, and an earlier map is kept" with scenarios {
+  with_tool(() => {
+    expect run_command("--thin-below 8 --map map.csv right.pws").exit_code == 0
+    earlier = read_file("map.csv") else panic("the first run wrote a map")
+
+    latin = system.decode_file_name(concat(["sj", [0xf8], ".pws"]))
+    write_file(latin, sound(120, (0, 0), (10, 30), (3, 4), [(0, 1314), (5, 512)]))
+    write_file("good.pws", encode(drawn(["99"], circumference: 120)))
+    expect run_command("--thin-below 8 --map map.csv {each("", "good.pws")} {latin}")
+      == refusal(2, `sj\x{f8}.pws: its name isn't valid UTF-8`)
+    expect read_file("map.csv") == earlier
   })
 }
 

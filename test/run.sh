@@ -57,3 +57,17 @@ grep -q "where the report goes" err
 # README.md's three scans have a coarsest spacing of 10x6, and 400 mm isn't a whole number of sixes.
 "$PROGRAM" --thin-below 8 --map map.csv --plan 200x400 --scope 0:1000 right.pws bottom.pws left.pws > plan
 [ "$(grep -Ec '^J.* 400 +[0-9]+ +10x5 ' plan)" = 8 ]
+
+# A scan whose name is in Latin-1 is refused, and the message tells it from others like it.
+latin=$(printf 'sj\370.pws')
+cp left.pws "$latin"
+cp map.csv earlier.csv
+for first in '' right.pws; do
+  code=0
+  "$PROGRAM" --thin-below 8 --map map.csv $first "$latin" > out 2> err || code=$?
+  [ "$code" = 2 ]
+  [ ! -s out ]
+  grep -q UTF-8 err
+  grep -qF 'sj\x{f8}.pws' err
+  cmp map.csv earlier.csv
+done
