@@ -213,11 +213,11 @@ fn make_plan(options: Options, map: Mosaic, spacings: [Spacing]) -> Plan? {
 }
 
 fn run(options: Options) {
-  // The map is made of all the scans that were named, and gives each its own name.
+  // The map is made of all the scans that were named, and gives each its own name, byte for byte.
   claim before save_map(path, saved, names) {
     path == options.map.path()
       and names.size == options.scans.size
-      and (every at, file in options.scans { names[at] == file.text() })
+      and (every at, file in options.scans { names[at].bytes == file.setting().exact_bytes() })
       and any read_scans(files) returned scans { files == options.scans and saved == Mosaic(scans) }
   }
 

@@ -108,6 +108,38 @@ test "a scan whose name isn't UTF-8 is refused, and an earlier map is kept" with
   })
 }
 
+// Whole characters, pieces of them, and some that aren't allowed. The last is valid, but is also
+// how an argument's text stands for the byte 0xf8.
+const name_parts: List<List<u8>> = [
+  ['a'],
+  [0xc3, 0xb8],
+  [0xef, 0xbf, 0xbd],
+  [0xf8],
+  [0xc3],
+  [0xb8],
+  [0xc0, 0xaf],
+  [0xed, 0xa0, 0x80],
+  [0xf4, 0x8f, 0xbb, 0xb8],
+]
+
+type NamePart = Int where 0 <= it < 9
+
+test "the map has a scan's name byte for byte, unless that isn't UTF-8" (parts: [NamePart?; 3])
+    with scenarios {
+  name = concat(["sj", parts.filter_map(part => part).flat_map(part => name_parts[part]), ".pws"])
+  with_tool(() => {
+    argument = system.decode_file_name(name)
+    write_file(argument, encode(drawn(["9"])))
+    outcome = run_command("--thin-below 8 --map map.csv {argument}")
+    if name.utf8() is some(text) {
+      expect outcome.exit_code == 0 and map_has("0,10,0,10,valid,9.00,{text},1,1")
+    } else {
+      expect outcome.exit_code == 2 and outcome.stdout == "" and outcome.stderr.contains("UTF-8")
+      expect read_file("map.csv") is none
+    }
+  })
+}
+
 test "a run that succeeds replaces all of an earlier map" with scenarios {
   with_tool(() => {
     for arguments in ["map.csv left.pws right.pws", "map.csv right.pws", "fresh.csv right.pws"] {
