@@ -54,6 +54,10 @@ None.
   save removes it.
 - If an option is given twice, the last one counts. A scan that's named twice is counted twice in the
   report's first line, and changes nothing else.
+- A scan's whole name has to be UTF-8, folders and all, but the map's needn't be. The names are checked
+  before any scan is read, and the message shows the first bad one with its bytes as in `sj\x{f8}.pws`.
+- In the report, a character of a name that isn't safe to print, such as a line break, is shown as `�`.
+  The map keeps it.
 - In the map, a scan's name gets a `'` in front if a spreadsheet would run it as a formula. So does
   such a part of a name after a comma, a semicolon, a tab or a line break.
 - A number in a plan's options has no `+`, and a `-` only along the pipe. Leading zeros count toward

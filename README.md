@@ -34,9 +34,9 @@ Patches are listed thinnest first. `At` is where the thinnest reading is, along 
 `Length` and `Width` are those of the box around a patch, and `Area` counts only its own cells.
 
 The exit code is 0 once the map and the report are written, whatever they show. It's 1 for a damaged
-scan or one with another circumference, 2 for a wrong option, a file that can't be read or a plan of
-over 10,000 jobs, and 3 if output couldn't be written. If the report's reader stops early, as `head`
-does, it may be 141.
+scan or one with another circumference, 2 for a wrong option, a file that can't be read, a scan whose
+name isn't valid UTF-8 or a plan of over 10,000 jobs, and 3 if output couldn't be written. If the
+report's reader stops early, as `head` does, it may be 141.
 
 `--map` takes a new name, /dev/null, or a file that's empty or whose whole first line is exactly the
 map's header, with or without a Windows line ending. For any other ordinary file, or the one that the
@@ -188,8 +188,9 @@ so is turning those values into the map file and the text of the report and the 
 - The reader accepts a file if it has the layout above and the right checksum, and refuses any other.
 - A scan has its file's header, and each reading is the word at its line and sample. So a code is
   never taken for a thickness.
-- The map is made of every file that was named, each under its own name. If one can't be read, is
-  refused or has another circumference, no file is changed and no report is made.
+- The map is made of every file that was named, each under its own name, byte for byte. If one can't be
+  read, is refused, has another circumference or has a name that isn't UTF-8, no file is changed and no
+  report is made.
 
 **Proved of the map:**
 - Every reading lies on the grid, and covers all of a cell or none of it.

@@ -60,6 +60,12 @@ table exit_code(failure: Failure) -> u8 {
   :output_lost(_)   => 3
 }
 
+// A file's `text` won't do, since that has stand-ins for some bytes, and would name another file.
+fn name_of(file: cli.File) -> Text {
+  bytes = file.setting().exact_bytes()
+  bytes.into_text() else fail Failure.unusable_file("{file}: its name isn't valid UTF-8")
+}
+
 fn read_scans(files: [cli.File]) -> List<Scan> {
   // No file is skipped, none is damaged, and each scan is what its own file held.
   claim if succeeds {
@@ -247,13 +253,13 @@ fn run(options: Options) {
     }
   }
 
+  names = options.scans.map(file => name_of(file))
   (map, spacings) = {
     scans = read_scans(options.scans)
     (Mosaic(scans), scans.map(source => source.spacing()))
   }
 
   next_shift = make_plan(options, map, spacings)
-  names: List<Text> = options.scans.map(file => copy file.text())
   save_map(options.map.path(), map, names)
   io.with_stdout(add => {
     add(report.text(map, options.thin_below, names))
