@@ -1,0 +1,46 @@
+#!/usr/bin/env python3
+"""Checks that a large scan takes about as long whichever way it's swept, and gives the same report."""
+import os
+import resource
+import struct
+import subprocess
+import zlib
+
+DOWNSTREAM, UPSTREAM, CLOCKWISE, COUNTERCLOCKWISE = range(4)
+LENGTH, CIRCUMFERENCE = 12_000, 1018
+USUAL = (CLOCKWISE, DOWNSTREAM)  # The directions of the samples, and of the lines.
+MOST_RATIO = 1.5
+TRIES = 4
+
+
+def run(sweep, word):
+    """Returns the processor's seconds and the report, for an even wall at 1 by 1 mm."""
+    body = struct.pack("<4sHiH", b"PWS1", CIRCUMFERENCE, LENGTH if UPSTREAM in sweep else 0, 0)
+    for direction in sweep:
+        body += struct.pack("<BHH", direction, 1, CIRCUMFERENCE if direction >= CLOCKWISE else LENGTH)
+    body += struct.pack("<H", word) * (LENGTH * CIRCUMFERENCE)
+    with open("wall.pws", "wb") as file:
+        file.write(body + struct.pack("<I", zlib.crc32(body)))
+
+    command = [os.environ["PROGRAM"], "--thin-below", "8", "--map", os.devnull, "wall.pws"]
+    before = resource.getrusage(resource.RUSAGE_CHILDREN).ru_utime
+    report = subprocess.run(command, check=True, stdout=subprocess.PIPE).stdout
+    return resource.getrusage(resource.RUSAGE_CHILDREN).ru_utime - before, report
+
+
+def expect_as_usual(sweeps, word):
+    """Other work on the machine can slow a run, so after a slow one both sweeps are timed again."""
+    usual, usual_report = run(USUAL, word)
+    for sweep in sweeps:
+        for _ in range(TRIES):
+            seconds, report = run(sweep, word)
+            assert report == usual_report, (sweep, report)
+            if seconds <= MOST_RATIO * usual:
+                break
+            usual, _ = run(USUAL, word)
+        else:
+            raise AssertionError(f"{sweep} took {seconds:.1f} s at {word}, against {usual:.1f} s")
+
+
+expect_as_usual([(DOWNSTREAM, CLOCKWISE)], 1270)
+expect_as_usual([(DOWNSTREAM, CLOCKWISE)], 400)
