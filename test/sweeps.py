@@ -42,5 +42,6 @@ def expect_as_usual(sweeps, word):
             raise AssertionError(f"{sweep} took {seconds:.1f} s at {word}, against {usual:.1f} s")
 
 
-expect_as_usual([(DOWNSTREAM, CLOCKWISE)], 1270)
+every_way = [(a, b) for a in range(4) for b in range(4) if (a >= CLOCKWISE) != (b >= CLOCKWISE)]
+expect_as_usual([sweep for sweep in every_way if sweep != USUAL], 1270)
 expect_as_usual([(DOWNSTREAM, CLOCKWISE)], 400)
