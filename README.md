@@ -62,7 +62,7 @@ square millimeter.
 There's no cap on a survey's size, and the map is all held in memory. That takes about 30 bytes for
 each cell, or 65 if it's thin or needs another scan. A 12 m length of 12-inch pipe takes under a second
 and 120 MB at 4 mm spacing. At 1 mm it takes 380 MB, and up to 5 seconds and 800 MB if all of it is
-thin or lost.
+thin or lost. The direction in which a scan was swept makes little difference.
 
 ## Lost contact
 A reading's *size* is its spacing along times its spacing around. Where they overlap, a valid reading
@@ -253,6 +253,7 @@ default, is only tested.
 - Which reading is named on a tie, the order of areas and of a row's scans, and that the map goes no
   further along than the scans do. The same model checks these.
 - That a ring's cells are limited by the readings in that ring, whatever was scanned elsewhere.
+- That a large scan takes about as long whichever way it's swept. test/sweeps.py times all eight.
 - The options, the messages and the exit codes.
 - That a kill, a power loss or a failing disk leaves the old map or the new one.
 

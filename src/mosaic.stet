@@ -79,11 +79,22 @@ fn Mosaic.add_scan(edit self, scans: [Scan], at: Size) {
   claim @has_true_sources(scans) and @refines(old self)
   claim @accounts_for_lines(scans[at], scans[at].lines.count)
 
+  // Cells are stored ring by ring, and any other order is several times slower on a long scan.
+  // Readings overlap only within a ring, where they're still added in the file's order.
   next = scans[at]
-  for line in 0..next.lines.count {
-    for sample in 0..next.samples.count {
-      invariant @accounts_for_lines(next, line)
-      invariant every done in 0..sample { @accounts_for(next, line, done) }
+  for along in 0..next.along().count {
+    for around in 0..next.around().count {
+      invariant every earlier in 0..along {
+        every done in 0..next.around().count { @accounts_for_steps(next, earlier, done) }
+      }
+
+      invariant every done in 0..around { @accounts_for_steps(next, along, done) }
+
+      (line, sample) = if next.samples.direction.is_around {
+        (along, around)
+      } else {
+        (around, along)
+      }
 
       @add_reading(scans, Source { scan: u32(at), line: u16(line), sample: u16(sample) })
     }
@@ -227,6 +238,15 @@ pub spec fn Mosaic.accounts_for(self, from: Scan, line: Int, sample: Int) -> Boo
           and is_as_fine(@cells[row][column], size_in(from), from.reading(line, sample) is :lost(_))
       }
     }
+  }
+}
+
+// The same, for the reading that's so many of the scan's steps along and around.
+spec fn Mosaic.accounts_for_steps(self, from: Scan, along: Int, around: Int) -> Bool {
+  if from.samples.direction.is_around {
+    @accounts_for(from, along, around)
+  } else {
+    @accounts_for(from, around, along)
   }
 }
 

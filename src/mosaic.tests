@@ -1,4 +1,4 @@
-import ./helpers { Survey, drawn, pitted }
+import ./helpers { Survey, drawn, pitted, travel }
 import ./model { Square, Taken, Wall }
 
 // The cells as `drawn` takes them, with a dot where no scan reached.
@@ -35,6 +35,17 @@ test "a scan that goes more than once around overlaps itself" {
 test "a tie goes to the scan that was named first" {
   cell = Mosaic([drawn(["94"], around: 50), drawn(["4"])]).cells[0][0]
   expect cell?.source == Source { scan: 0, line: 0, sample: 1 }
+}
+
+test "within a scan it goes to the earlier reading, even if the samples run along the pipe" {
+  twice_around = Scan {
+    ..drawn(["94", "44"]),
+    samples: travel(:downstream, 10, 2),
+    lines: travel(:clockwise, 60, 2),
+  }
+
+  expect Mosaic([twice_around]).cells.map(row => row[0]?.source)
+    == [Source { scan: 0, line: 1, sample: 0 }, Source { scan: 0, line: 0, sample: 1 }]
 }
 
 test "every square millimeter matches the model" (survey: Survey) {
