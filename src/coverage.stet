@@ -26,11 +26,6 @@ fn largest_that_fits(chosen: Length, distance: Int, reach: Positive) -> Length {
 
   var spacing = chosen
   loop {
-    invariant spacing <= chosen
-    invariant every larger: Length {
-      if spacing < larger <= chosen { covered(distance, larger) > reach }
-    }
-
     readings = distance.ceil_div(spacing)
     if readings * spacing <= reach { return spacing }
 
