@@ -72,7 +72,8 @@ None.
 - Whole readings that go more than once around the pipe count in full against the reach.
 - A pad stops short of another job's due metal. So where due metal runs across a block's edge, neither
   job has a pad at that seam.
-- Blocks don't shrink to leave room for a pad, so a job that fills its block gets none.
+- Blocks don't shrink to leave room for a pad, so a job gets none in a direction where it fills the
+  reach.
 - A job that can't have its whole pad gets as much as rule 9 allows, first along the pipe and then
   around it. So another job's due metal that's only off a corner cuts the pad around, and not along.
 - Where the reach cuts a pad, opposite sides share what's left evenly, and one takes what the other
