@@ -1,6 +1,5 @@
 // Shares out the due metal among blocks the size of the scanner's reach.
 import ./due { Band, in_bands, in_pieces }
-import ./extent { Extent }
 import ./region { Region }
 import ./request { Positive, Reach }
 import ./scan { Length, Spacing, Span }
@@ -9,8 +8,9 @@ pub const most_jobs = 10_000
 
 pub type TooManyJobs {}
 
-// The due metal in one block. `lost_by` is the finest scan whose lost reading counts in it.
-pub data Share { extent: Extent, lost_by: u32? }
+// The due metal in one block. `box` is the smallest rectangle that holds it, `due` is its area, and
+// `lost_by` is the finest scan whose lost reading counts in it.
+pub data Share { box: Region, due: Int, lost_by: u32? }
 
 // Blocks are counted from the scope's corner.
 data Block { row: Int, column: Int }
@@ -29,13 +29,13 @@ pub fn shares(
   proved require scope.fits(turn)
   claim if succeeds {
     result.size <= 10_000 and every share in result {
-      is_within(share.extent, reach) and is_rectangle(share.extent, turn)
+      is_within(share.box, reach) and is_rectangle(share.box, turn)
     }
   }
 
   claim if succeeds {
     every i in 0..result.size {
-      every j in 0..i { are_apart(result[i].extent, result[j].extent, turn) }
+      every j in 0..i { are_apart(result[i].box, result[j].box, turn) }
     }
   }
 
@@ -45,8 +45,7 @@ pub fn shares(
         every lost_by: u32? {
           if in_bands(bands, along, around, lost_by) {
             any share in result {
-              region.in_box(share.extent, along, around, turn)
-                and is_as_fine(share.lost_by, lost_by, spacings)
+              share.box.has(along, around, turn) and is_as_fine(share.lost_by, lost_by, spacings)
             }
           }
         }
@@ -87,11 +86,11 @@ fn result_of(
 ) -> List<Share> {
   proved require scope.fits(turn), are_sound(works, reach, turn)
   claim result.size <= 10_000 and every share in result {
-    is_within(share.extent, reach) and is_rectangle(share.extent, turn)
+    is_within(share.box, reach) and is_rectangle(share.box, turn)
   }
 
   claim every i in 0..result.size {
-    every j in 0..i { are_apart(result[i].extent, result[j].extent, turn) }
+    every j in 0..i { are_apart(result[i].box, result[j].box, turn) }
   }
 
   claim every along: Int {
@@ -105,8 +104,7 @@ fn result_of(
           spacings,
         ) {
           any share in result {
-            region.in_box(share.extent, along, around, turn)
-              and is_as_fine(share.lost_by, lost_by, spacings)
+            share.box.has(along, around, turn) and is_as_fine(share.lost_by, lost_by, spacings)
           }
         }
       }
@@ -118,24 +116,24 @@ fn result_of(
 
 fn share_of(work: Work, scope: Region, turn: Length) -> Share {
   proved require scope.fits(turn), 0 <= work.around.from < work.around.to <= turn
-  claim result.lost_by == work.lost_by and region.box(result.extent).fits(turn)
-  claim result.extent.along.to - result.extent.along.from == work.along.to - work.along.from
-  claim result.extent.width == work.around.to - work.around.from
+  claim result.lost_by == work.lost_by and result.box.fits(turn)
+  claim result.box.along.to - result.box.along.from == work.along.to - work.along.from
+  claim result.box.width == work.around.to - work.around.from
   claim every along: Int {
     every around: Int {
-      region.in_box(result.extent, along, around, turn)
+      result.box.has(along, around, turn)
         == (0 <= around < turn
           and work.has(along - scope.along.from, past_corner(scope, around, turn)))
     }
   }
 
   Share {
-    extent: Extent {
+    box: Region {
       along: work.along.shifted(scope.along.from),
       around_from: (work.around.from + scope.around_from) % turn,
       width: work.around.size(),
-      area: work.area,
     },
+    due: work.area,
     lost_by: work.lost_by,
   }
 }
@@ -299,19 +297,19 @@ pub fn finer(a: u32?, b: u32?, spacings: [Spacing]) -> u32? {
   if (spacings[one].size(), one) <= (spacings[other].size(), other) { one } else { other }
 }
 
-pub spec fn is_within(box: Extent, reach: Reach) -> Bool {
+pub spec fn is_within(box: Region, reach: Reach) -> Bool {
   box.along.to - box.along.from <= reach.length and box.width <= reach.width
 }
 
 // It isn't empty, and goes at most once around.
-pub spec fn is_rectangle(box: Extent, turn: Int) -> Bool {
+pub spec fn is_rectangle(box: Region, turn: Int) -> Bool {
   box.along.from < box.along.to and 0 <= box.around_from < turn and 0 < box.width <= turn
 }
 
-pub spec fn are_apart(a: Extent, b: Extent, turn: Int) -> Bool {
+pub spec fn are_apart(a: Region, b: Region, turn: Int) -> Bool {
   every along: Int {
     every around: Int {
-      not (region.in_box(a, along, around, turn) and region.in_box(b, along, around, turn))
+      not (a.has(along, around, turn) and b.has(along, around, turn))
     }
   }
 }

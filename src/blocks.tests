@@ -9,27 +9,32 @@ fn band(along: Span, arcs: [Span], lost_by: u32? = none) -> Band {
   Band { along, pieces: arcs.map(around => Piece { around, lost_by }) }
 }
 
-// The pipe is 60 mm around, and the scope begins at 0 along.
-fn boxes(bands: [Band], length: Positive, width: Positive, around_from: Int = 0) -> List<Extent> {
+// Each share's box and due area. The pipe is 60 mm around, and the scope begins at 0 along.
+fn boxes(
+  bands: [Band],
+  length: Positive,
+  width: Positive,
+  around_from: Int = 0,
+) -> List<(Region, Int)> {
   scope = Region { along: span(0, 1), around_from, width: 1 }
-  shares(bands, scope, Reach { length, width }, 60, []).map(share => share.extent)
+  shares(bands, scope, Reach { length, width }, 60, []).map(share => (share.box, share.due))
 }
 
 test "blocks go both ways along the pipe, and a ring's last one may be narrower" {
   expect boxes([band(span(-3, 4), [span(30, 60)])], 10, 50) == [
-    Extent { along: span(-3, 0), around_from: 30, width: 20, area: 60 },
-    Extent { along: span(-3, 0), around_from: 50, width: 10, area: 30 },
-    Extent { along: span(0, 4), around_from: 30, width: 20, area: 80 },
-    Extent { along: span(0, 4), around_from: 50, width: 10, area: 40 },
+    (Region { along: span(-3, 0), around_from: 30, width: 20 }, 60),
+    (Region { along: span(-3, 0), around_from: 50, width: 10 }, 30),
+    (Region { along: span(0, 4), around_from: 30, width: 20 }, 80),
+    (Region { along: span(0, 4), around_from: 50, width: 10 }, 40),
   ]
 }
 
 test "a job may cross the top, but not the scope's FROM" {
   either_side = [band(span(0, 1), [span(0, 2), span(59, 60)])]
   expect boxes(either_side, 1, 100, around_from: 30)
-    == [Extent { along: span(0, 1), around_from: 59, width: 3, area: 3 }]
+    == [(Region { along: span(0, 1), around_from: 59, width: 3 }, 3)]
   expect boxes(either_side, 1, 100)
-    == [Extent { along: span(0, 1), around_from: 0, width: 60, area: 3 }]
+    == [(Region { along: span(0, 1), around_from: 0, width: 60 }, 3)]
 }
 
 test "there may be 10,000 jobs, and no more" {
@@ -55,7 +60,7 @@ test "each block's box and area match the model's" (survey: Survey, seed: u64) {
   })
 
   expect shares(bands, request.scope, request.reach, survey.circumference, [])
-      .map(share => share.extent)
+      .map(share => (share.box, share.due))
     == plan_model.by_block(wall, request, squares)
-      .map(block => plan_model.box_of(wall, request, block))
+      .map(block => (plan_model.box_of(wall, request, block), Int(block.size)))
 }

@@ -1,12 +1,12 @@
 // Fits a job to the scanner, which takes only whole readings.
 import ./blocks { is_within }
-import ./extent { Extent }
+import ./region { Region }
 import ./request { Positive, Reach }
 import ./scan { Length, Spacing }
 
 // Lowers a spacing, along and around separately, until whole readings cover the job within the
 // reach.
-pub fn lowered(chosen: Spacing, job: Extent, reach: Reach) -> Spacing {
+pub fn lowered(chosen: Spacing, job: Region, reach: Reach) -> Spacing {
   proved require job.along.from < job.along.to, job.width > 0, is_within(job, reach)
   claim can_be_scanned(job, result, reach)
   claim result.along * result.around <= chosen.along * chosen.around
@@ -38,7 +38,7 @@ fn largest_that_fits(chosen: Length, distance: Int, reach: Positive) -> Length {
 // The part of the reach that whole readings fill.
 pub fn usable(reach: Reach, spacing: Spacing) -> Reach {
   proved require spacing.along <= reach.length, spacing.around <= reach.width
-  claim every box: Extent {
+  claim every box: Region {
     is_within(box, result) == can_be_scanned(box, spacing, reach)
   }
 
@@ -49,7 +49,7 @@ pub fn usable(reach: Reach, spacing: Spacing) -> Reach {
 }
 
 // Whole readings at this spacing cover the box without exceeding the reach.
-pub spec fn can_be_scanned(box: Extent, spacing: Spacing, reach: Reach) -> Bool {
+pub spec fn can_be_scanned(box: Region, spacing: Spacing, reach: Reach) -> Bool {
   covered(box.along.to - box.along.from, spacing.along) <= reach.length
     and covered(box.width, spacing.around) <= reach.width
 }

@@ -2,7 +2,6 @@ import ./findings
 import ./helpers { Survey, drawn, drawn_request, pitted }
 import ./model { Square, Wall }
 import ./plan_model
-import ./region
 import ./scan { Scan }
 
 fn span(from: Int, to: Int) -> Span { Span { from, to } }
@@ -10,7 +9,7 @@ fn span(from: Int, to: Int) -> Span { Span { from, to } }
 fn due_on(map: Mosaic, scope: Region, margin: Int, tolerance: Int) -> List<Band> {
   zones = findings.patches(map, 5.00)
     .filter(patch => patch.may_be_larger)
-    .map(patch => region.around_patch(patch.extent, margin, map.grid.circumference))
+    .map(patch => patch.extent.box.grown(margin, map.grid.circumference))
   find(map, scope, zones, tolerable_cells(map, findings.rescans(map), 5.00, tolerance))
 }
 

@@ -1,11 +1,12 @@
 // Measures a group of cells on the pipe.
 import ./grid { Axis, Grid, Place }
 import ./groups { is_one_piece }
+import ./region { Region }
 import ./scan { Length, Span }
 
-// The group runs clockwise for `width` from `around_from`, which may take it over the top. `area`
-// counts only its own cells, in square millimeters.
-pub data Extent { along: Span, around_from: Int, width: Int, area: Int }
+// `box` is the smallest rectangle that holds the group. `area` counts only the group's own cells,
+// in square millimeters.
+pub data Extent { box: Region, area: Int }
 
 pub fn measure(grid: Grid, group: [Place]) -> Extent {
   proved require is_piece_of(grid, group)
@@ -13,9 +14,7 @@ pub fn measure(grid: Grid, group: [Place]) -> Extent {
 
   arc = arc_around(grid, group)
   Extent {
-    along: span_along(grid.along, group),
-    around_from: arc.from,
-    width: arc.size(),
+    box: Region { along: span_along(grid.along, group), around_from: arc.from, width: arc.size() },
     area: group.sum(place => grid.along.span(place.row).size() * grid.arc(place).size()),
   }
 }
@@ -97,8 +96,8 @@ pub spec fn is_piece_of(grid: Grid, group: [Place]) -> Bool {
 pub spec fn Extent.describes(self, grid: Grid, group: [Place]) -> Bool {
   opaque
   is_piece_of(grid, group)
-    and is_span_of(@along, grid.along, group)
-    and is_arc_of(@around_from, @width, grid, group)
+    and is_span_of(@box.along, grid.along, group)
+    and is_arc_of(@box.around_from, @box.width, grid, group)
     and @area == group.sum(place => area_of(grid, place))
 }
 

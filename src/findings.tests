@@ -1,5 +1,6 @@
 import ./helpers { Survey, drawn }
 import ./model { Wall }
+import ./region { Region }
 import ./scan { Scan, Span }
 
 fn thin_in(scans: [Scan]) -> List<Patch> { patches(Mosaic(scans), 5.00) }
@@ -7,8 +8,11 @@ fn thin_in(scans: [Scan]) -> List<Patch> { patches(Mosaic(scans), 5.00) }
 test "a patch that crosses a scan's edge and the top is measured whole" {
   [patch] = thin_in([drawn(["999", "943", "999"], around: 30), drawn(["999", "299", "999"])])
     else panic("there's one patch")
-  expect patch.extent
-    == Extent { along: Span { from: 10, to: 20 }, around_from: 40, width: 30, area: 300 }
+  expect patch.extent == Extent {
+    box: Region { along: Span { from: 10, to: 20 }, around_from: 40, width: 30 },
+    area: 300,
+  }
+
   expect patch.thinnest == Spot { thickness: 200, along: 10, around: 0 }
   expect patch.scans == [0, 1] and not patch.may_be_larger
 }
@@ -18,8 +22,12 @@ test "metal that two scans read is counted once" {
 }
 
 test "a groove that rings the pipe is as wide as the pipe" {
-  expect thin_in([drawn(["494949", "949494"], around: 7)]).map(patch => patch.extent)
-    == [Extent { along: Span { from: 0, to: 20 }, around_from: 0, width: 60, area: 600 }]
+  expect thin_in([drawn(["494949", "949494"], around: 7)]).map(patch => patch.extent) == [
+    Extent {
+      box: Region { along: Span { from: 0, to: 20 }, around_from: 0, width: 60 },
+      area: 600,
+    },
+  ]
 }
 
 test "a wall at the limit isn't thin, and a hole is" {
@@ -44,9 +52,9 @@ test "lost contact across the top is one area, apart from what wasn't scanned" {
   found = rescans(Mosaic([drawn(["9x"], around: 40), drawn(["x9"])]))
   ring = Span { from: 0, to: 10 }
   expect found.lost_contact.map(gap => (gap.extent, gap.scans.size))
-    == [(Extent { along: ring, around_from: 50, width: 20, area: 200 }, 2)]
+    == [(Extent { box: Region { along: ring, around_from: 50, width: 20 }, area: 200 }, 2)]
   expect found.not_scanned.map(gap => gap.extent)
-    == [Extent { along: ring, around_from: 20, width: 20, area: 200 }]
+    == [Extent { box: Region { along: ring, around_from: 20, width: 20 }, area: 200 }]
 }
 
 test "a rescan clears an area" {
@@ -66,8 +74,12 @@ test "an unconfirmed place is one area with the lost contact that it touches" {
 
 test "a millimeter between two scans needs another" {
   found = rescans(Mosaic([drawn(["999999"]), drawn(["999999"], along: 11)]))
-  expect found.not_scanned.map(gap => gap.extent)
-    == [Extent { along: Span { from: 10, to: 11 }, around_from: 0, width: 60, area: 60 }]
+  expect found.not_scanned.map(gap => gap.extent) == [
+    Extent {
+      box: Region { along: Span { from: 10, to: 11 }, around_from: 0, width: 60 },
+      area: 60,
+    },
+  ]
 }
 
 test "the areas to scan again match the model's" (survey: Survey) {

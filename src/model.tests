@@ -2,6 +2,7 @@
 // program's types, but none of its functions.
 import ./extent { Extent }
 import ./findings { Gap, Patch, Rescans, Spot }
+import ./region { Region }
 import ./scan { Direction, Reading, Scan, Span }
 
 pub data Square { along: Int, around: Int }
@@ -121,7 +122,7 @@ pub fn Wall.extent(self, group: [Square]) -> Extent {
 
   (width, around_from) = arcs.sorted()[0]
   along = Span { from: group[0].along, to: group[group.size - 1].along + 1 }
-  Extent { along, around_from, width, area: group.size }
+  Extent { box: Region { along, around_from, width }, area: group.size }
 }
 
 // The patches that are thinner than `limit` hundredths. The model has no cells to list.

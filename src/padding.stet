@@ -1,8 +1,7 @@
 // Grows a job, so that a scanner that's set down a little off its mark still covers the due metal.
 import ./blocks { is_rectangle, is_within }
 import ./due { Band, are_in_order, has_square }
-import ./extent { Extent }
-import ./region { Region, in_box, is_near }
+import ./region { Region }
 import ./request { Reach }
 import ./scan { Length, Span }
 
@@ -10,17 +9,17 @@ import ./scan { Length, Span }
 data Sides { before: Int, after: Int }
 
 // Adds `pad` on all four sides, but stops at the reach and short of any other due metal, which is
-// another job's. The area stays that of the job's own due metal.
-pub fn padded(job: Extent, pad: Size, reach: Reach, bands: [Band], turn: Length) -> Extent {
+// another job's.
+pub fn padded(job: Region, pad: Size, reach: Reach, bands: [Band], turn: Length) -> Region {
   proved require are_in_order(bands), is_rectangle(job, turn), is_within(job, reach)
-  claim is_within(result, reach) and result.area == job.area
+  claim is_within(result, reach)
   claim if pad == 0 { result == job }
-  claim adds_nothing_due(region.box(result), region.box(job), bands, turn)
+  claim adds_nothing_due(result, job, bands, turn)
 
   // No side grows by more than the pad, and all four grow by that much unless they'd break a rule.
   claim every along: Int {
     every around in 0..turn {
-      if in_box(result, along, around, turn) { is_near(job, pad, along, around, turn) }
+      if result.has(along, around, turn) { job.is_near(pad, along, around, turn) }
     }
   }
 
@@ -31,9 +30,8 @@ pub fn padded(job: Extent, pad: Size, reach: Reach, bands: [Band], turn: Length)
       and (result.width == turn or result.around_from == (job.around_from - pad).floor_mod(turn))
   }
 
-  longer = lengthened(region.box(job), pad, reach.length, bands, turn)
-  Region { along, around_from, width } = widened(longer, pad, min(reach.width, turn), bands, turn)
-  Extent { along, around_from, width, area: job.area }
+  longer = lengthened(job, pad, reach.length, bands, turn)
+  widened(longer, pad, min(reach.width, turn), bands, turn)
 }
 
 fn lengthened(job: Region, pad: Size, longest: Int, bands: [Band], turn: Length) -> Region {
@@ -132,13 +130,13 @@ pub spec fn adds_nothing_due(grown: Region, job: Region, bands: [Band], turn: In
 }
 
 // With its whole pad, the job would fit the reach and take in no more due metal.
-spec fn has_room(job: Extent, pad: Int, reach: Reach, bands: [Band], turn: Length) -> Bool {
+spec fn has_room(job: Region, pad: Int, reach: Reach, bands: [Band], turn: Length) -> Bool {
   job.along.to - job.along.from + 2 * pad <= reach.length
     and min(job.width + 2 * pad, turn) <= reach.width
     and every along: Int {
       every around in 0..turn {
-        if is_near(job, pad, along, around, turn) and has_square(bands, along, around) {
-          in_box(job, along, around, turn)
+        if job.is_near(pad, along, around, turn) and has_square(bands, along, around) {
+          job.has(along, around, turn)
         }
       }
     }

@@ -6,13 +6,12 @@ fn due_metal(along: Span, around: Span) -> Band {
   Band { along, pieces: [Piece { around, lost_by: none }] }
 }
 
-const job = Extent { along: span(40, 50), around_from: 40, width: 40, area: 7 }
+const job = Region { along: span(40, 50), around_from: 40, width: 40 }
 const ample = Reach { length: 1000, width: 1000 }
 
 // The job's ends along, its start around and its width, once it's padded on a pipe of 120 mm.
 fn grown(pad: Size, reach: Reach = ample, others: [Band] = []) -> (Int, Int, Int, Int) {
   box = padded(job, pad, reach, others, 120)
-  expect box.area == 7
   (box.along.from, box.along.to, box.around_from, box.width)
 }
 

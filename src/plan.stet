@@ -2,7 +2,6 @@
 import ./blocks { Share, are_apart, is_as_fine, is_rectangle, is_within, size_of }
 import ./coverage { can_be_scanned }
 import ./due { Band, Tally, are_in_order }
-import ./extent { Extent }
 import ./findings { Limit, Patch, Rescans }
 import ./grid { Place }
 import ./mosaic { Mosaic }
@@ -11,9 +10,9 @@ import ./region { Region }
 import ./request { Positive, Reach, Request }
 import ./scan { Length, Spacing }
 
-// The extent is the rectangle to scan, pad and all, but its area is that of the due metal.
+// `box` is the rectangle to scan, pad and all, and `due` is the area of the due metal in it.
 // `patches` are positions in the report's list.
-pub data Job { extent: Extent, spacing: Spacing, patches: List<Size> }
+pub data Job { box: Region, due: Int, spacing: Spacing, patches: List<Size> }
 
 // The most urgent job comes first.
 pub data Plan { scope: Region, tally: Tally, jobs: List<Job> }
@@ -25,19 +24,19 @@ pub fn make(map: Mosaic, limit: Limit, spacings: [Spacing], request: Request) ->
 
   // No job exceeds the reach.
   claim if succeeds {
-    result.jobs.size <= 10_000 and every job in result.jobs { is_within(job.extent, request.reach) }
+    result.jobs.size <= 10_000 and every job in result.jobs { is_within(job.box, request.reach) }
   }
 
   // Whatever the pad, nor do the whole readings that it takes to cover one.
   claim if succeeds {
-    every job in result.jobs { can_be_scanned(job.extent, job.spacing, request.reach) }
+    every job in result.jobs { can_be_scanned(job.box, job.spacing, request.reach) }
   }
 
   // Without a pad, no two jobs overlap.
   claim if succeeds and request.pad == 0 {
     every i in 0..result.jobs.size {
       every j in 0..i {
-        are_apart(result.jobs[i].extent, result.jobs[j].extent, circumference)
+        are_apart(result.jobs[i].box, result.jobs[j].box, circumference)
       }
     }
   }
@@ -132,7 +131,7 @@ pub fn make(map: Mosaic, limit: Limit, spacings: [Spacing], request: Request) ->
   patches = findings.patches(map, limit)
   bands = due_metal(map, patches, findings.rescans(map), limit, request)
   shares = blocks.shares(bands, scope, request.reach, turn, spacings)
-    .sorted_by(share => share.extent.along.from)
+    .sorted_by(share => share.box.along.from)
   near = patches_near(shares, bands, patches, request, turn)
   jobs = jobs_for(shares, near, patches, spacings, request.reach).sorted_by(job => urgency(job))
   prove every along: Int {
@@ -154,12 +153,12 @@ pub fn make(map: Mosaic, limit: Limit, spacings: [Spacing], request: Request) ->
 fn with_pads(jobs: [Job], bands: [Band], request: Request, turn: Length) -> List<Job> {
   proved require are_in_order(bands)
   proved require every job in jobs {
-    is_rectangle(job.extent, turn) and can_be_scanned(job.extent, job.spacing, request.reach)
+    is_rectangle(job.box, turn) and can_be_scanned(job.box, job.spacing, request.reach)
   }
 
   claim result.size == jobs.size and every at, job in jobs {
-    result[at].extent == padding.padded(
-      job.extent,
+    result[at].box == padding.padded(
+      job.box,
       request.pad,
       coverage.usable(request.reach, job.spacing),
       bands,
@@ -167,15 +166,10 @@ fn with_pads(jobs: [Job], bands: [Band], request: Request, turn: Length) -> List
     )
       and result[at].spacing == job.spacing
       and result[at].patches == job.patches
-      and result[at].extent.area == job.extent.area
-      and is_within(result[at].extent, request.reach)
-      and can_be_scanned(result[at].extent, job.spacing, request.reach)
-      and padding.adds_nothing_due(
-        region.box(result[at].extent),
-        region.box(job.extent),
-        bands,
-        turn,
-      )
+      and result[at].due == job.due
+      and is_within(result[at].box, request.reach)
+      and can_be_scanned(result[at].box, job.spacing, request.reach)
+      and padding.adds_nothing_due(result[at].box, job.box, bands, turn)
   }
 
   claim if request.pad == 0 { result == jobs }
@@ -189,8 +183,8 @@ fn with_pads(jobs: [Job], bands: [Band], request: Request, turn: Length) -> List
 
   jobs.map(job => Job {
     ..job,
-    extent: padding.padded(
-      job.extent,
+    box: padding.padded(
+      job.box,
       request.pad,
       coverage.usable(request.reach, job.spacing),
       bands,
@@ -208,22 +202,24 @@ fn jobs_for(
   reach: Reach,
 ) -> List<Job> {
   proved require every share in shares {
-    share.extent.along.from < share.extent.along.to
-      and share.extent.width > 0
-      and is_within(share.extent, reach)
+    share.box.along.from < share.box.along.to
+      and share.box.width > 0
+      and is_within(share.box, reach)
   }
 
   claim result.size == shares.size and every at, share in shares {
-    result[at].extent == share.extent
-      and can_be_scanned(share.extent, result[at].spacing, reach)
+    result[at].box == share.box
+      and result[at].due == share.due
+      and can_be_scanned(share.box, result[at].spacing, reach)
       and if share.lost_by is some(scan) { result[at].reading_size() <= size_of(scan, spacings) }
   }
 
   List.filled_by(shares.size, at => Job {
-    extent: shares[at].extent,
+    box: shares[at].box,
+    due: shares[at].due,
     spacing: coverage.lowered(
       spacing_for(shares[at].lost_by, near[at], patches, spacings),
-      shares[at].extent,
+      shares[at].box,
       reach,
     ),
     patches: near[at],
@@ -239,7 +235,7 @@ fn due_metal(
 ) -> List<Band> {
   proved require rescans.are_on(map)
   proved require request.scope.fits(map.grid.circumference)
-  proved require every patch in patches { patch.extent.width > 0 }
+  proved require every patch in patches { patch.extent.box.width > 0 }
   claim are_in_order(result)
   claim every along: Int {
     every around: Int {
@@ -257,7 +253,7 @@ fn due_metal(
 }
 
 fn zones_of(patches: [Patch], margin: Positive, turn: Length) -> List<Region> {
-  proved require every patch in patches { patch.extent.width > 0 }
+  proved require every patch in patches { patch.extent.box.width > 0 }
   claim every zone in result { zone.fits(turn) }
   claim every along: Int {
     every around: Int {
@@ -276,9 +272,9 @@ fn zones_of(patches: [Patch], margin: Positive, turn: Length) -> List<Region> {
 
 // The places near a patch, if it's open.
 fn zone_of(patch: Patch, margin: Positive, turn: Length) -> Region? {
-  proved require patch.extent.width > 0
+  proved require patch.extent.box.width > 0
 
-  if patch.may_be_larger { region.around_patch(patch.extent, margin, turn) } else { none }
+  if patch.may_be_larger { patch.extent.box.grown(margin, turn) } else { none }
 }
 
 // For each share, the open patches that any of its due metal is near. The shares have to be in
@@ -290,7 +286,7 @@ fn patches_near(
   request: Request,
   turn: Length,
 ) -> List<List<Size>> {
-  proved require every patch in patches { patch.extent.width > 0 }
+  proved require every patch in patches { patch.extent.box.width > 0 }
   proved require are_in_order(bands)
   claim result.size == shares.size
 
@@ -300,10 +296,10 @@ fn patches_near(
 
     // No share is longer than the reach, so those that begin further upstream miss the zone.
     upstream = zone.along.from - request.reach.length
-    first = shares.partition_point(share => share.extent.along.from <= upstream)
-    end = shares.partition_point(share => share.extent.along.from < zone.along.to)
+    first = shares.partition_point(share => share.box.along.from <= upstream)
+    end = shares.partition_point(share => share.box.along.from < zone.along.to)
     for at in first..end {
-      if share_is_near(shares[at].extent, zone, bands, turn) { near[at].push(number) }
+      if share_is_near(shares[at].box, zone, bands, turn) { near[at].push(number) }
     }
   }
 
@@ -311,12 +307,11 @@ fn patches_near(
 }
 
 // It isn't enough for the boxes to overlap, since they may do so only on metal that isn't due.
-fn share_is_near(share: Extent, zone: Region, bands: [Band], turn: Length) -> Bool {
+fn share_is_near(share: Region, zone: Region, bands: [Band], turn: Length) -> Bool {
   proved require are_in_order(bands)
 
   along = share.along.common(zone.along)
-  region.box(share)
-    .arcs(turn)
+  share.arcs(turn)
     .any(arc => zone.arcs(turn).any(other => due.is_any_in(bands, along, arc.common(other))))
 }
 
@@ -336,8 +331,8 @@ fn spacing_for(lost_by: u32?, near: [Size], patches: [Patch], spacings: [Spacing
 
 // A job with a lower one comes first.
 fn urgency(job: Job) -> (Bool, Int, Int, Int, Int) {
-  box = job.extent
-  (job.patches.is_empty(), job.patches.first() else 0, -box.area, box.along.from, box.around_from)
+  box = job.box
+  (job.patches.is_empty(), job.patches.first() else 0, -job.due, box.along.from, box.around_from)
 }
 
 // The rule for the square millimeter whose lower corner is at (along, around).
@@ -386,21 +381,20 @@ pub spec fn is_near_an_open_patch(
   turn: Length,
 ) -> Bool {
   0 <= around < turn and any patch in patches {
-    patch.may_be_larger and region.is_near(patch.extent, margin, along, around, turn)
+    patch.may_be_larger and patch.extent.box.is_near(margin, along, around, turn)
   }
 }
 
 // The job holds the square, and a valid reading at its spacing clears any lost contact there.
 pub spec fn Job.confirms(self, map: Mosaic, along: Int, around: Int) -> Bool {
-  region.in_box(@extent, along, around, map.grid.circumference)
+  @box.has(along, around, map.grid.circumference)
     and if map.entry_at(along, around) is some(entry) { @reading_size() <= entry.finest.size }
 }
 
 spec fn is_in_one_at_most(jobs: [Job], along: Int, around: Int, turn: Int) -> Bool {
   every i in 0..jobs.size {
     every j in 0..i {
-      not (region.in_box(jobs[i].extent, along, around, turn)
-        and region.in_box(jobs[j].extent, along, around, turn))
+      not (jobs[i].box.has(along, around, turn) and jobs[j].box.has(along, around, turn))
     }
   }
 }

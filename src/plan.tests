@@ -17,7 +17,7 @@ fn one_block(to: Int) -> Request {
 test "a job lists a patch only if its due metal is near it, whatever its box holds" {
   scans = [drawn(["999999", "94x99x", "999999", "999999", "x99939", "99999x"])]
   request = Request { ..one_block(60), reach: Reach { length: 50, width: 60 } }
-  expect plan_of(scans, request).jobs.map(job => (job.extent.along.from, job.patches))
+  expect plan_of(scans, request).jobs.map(job => (job.box.along.from, job.patches))
     == [(50, [0]), (10, [1])]
 }
 
@@ -60,12 +60,12 @@ test "so does one that tolerates all that it may, at any limit" (
 
 // A scan of a job, at its spacing and with good contact.
 fn carried_out(job: Job, circumference: Length) -> Scan {
-  lines = job.extent.along.size().ceil_div(job.spacing.along)
-  samples = job.extent.width.ceil_div(job.spacing.around)
+  lines = job.box.along.size().ceil_div(job.spacing.along)
+  samples = job.box.width.ceil_div(job.spacing.around)
   Scan {
     circumference,
-    origin_along: i32(job.extent.along.from),
-    origin_around: u16(job.extent.around_from),
+    origin_along: i32(job.box.along.from),
+    origin_around: u16(job.box.around_from),
     samples: travel(:clockwise, job.spacing.around, samples),
     lines: travel(:downstream, job.spacing.along, lines),
     readings: List.filled(lines * samples, :valid(900)),
@@ -76,8 +76,7 @@ fn expect_all_confirmed(scans: [Scan], request: Request) {
   turn = scans[0].circumference
   jobs = plan_of(scans, request).jobs
   for job in jobs {
-    expect job.extent.along.size() <= request.reach.length
-      and job.extent.width <= request.reach.width
+    expect job.box.along.size() <= request.reach.length and job.box.width <= request.reach.width
     Scan { lines, samples, .. } = carried_out(job, turn)
     expect lines.count * lines.spacing <= request.reach.length
       and samples.count * samples.spacing <= request.reach.width
@@ -85,7 +84,7 @@ fn expect_all_confirmed(scans: [Scan], request: Request) {
 
   afterward = Wall(scans + jobs.map(job => carried_out(job, turn)))
   for due in plan_model.verdicts(Wall(scans), 500, request).due {
-    expect jobs.count(job => plan_model.holds(job.extent, due.square, turn)) == 1
+    expect jobs.count(job => plan_model.holds(job.box, due.square, turn)) == 1
     expect afterward.thickness(due.square) is not none and afterward.lost(due.square) is none
   }
 }
@@ -130,13 +129,13 @@ test "a pad changes only the jobs' rectangles, and takes no metal out of one" (
   (request, turn) = (padded_request(scans, seed, pad), scans[0].circumference)
   (padded, tight) = (plan_of(scans, request), plan_of(scans, Request { ..request, pad: 0 }))
   expect padded.scope == tight.scope and padded.tally == tight.tally
-  expect padded.jobs.map(job => (job.extent.area, job.spacing, job.patches))
-    == tight.jobs.map(job => (job.extent.area, job.spacing, job.patches))
+  expect padded.jobs.map(job => (job.due, job.spacing, job.patches))
+    == tight.jobs.map(job => (job.due, job.spacing, job.patches))
   for at, job in tight.jobs {
-    box = job.extent
+    box = job.box
     for along in box.along.from..box.along.to {
       for around in box.around_from..box.around_from + box.width {
-        expect plan_model.holds(padded.jobs[at].extent, Square { along, around }, turn)
+        expect plan_model.holds(padded.jobs[at].box, Square { along, around }, turn)
       }
     }
   }

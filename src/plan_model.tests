@@ -1,10 +1,10 @@
 // A slow model of a plan, which follows the rules' words a square millimeter at a time. It uses the
 // program's types, but none of its functions.
 import ./due { Tally }
-import ./extent { Extent }
 import ./findings { Patch }
 import ./model { Square, Wall }
 import ./plan { Job, Plan }
+import ./region { Region }
 import ./request { Request }
 import ./scan { Length, Scan, Spacing, Span }
 
@@ -58,7 +58,7 @@ fn is_by_a_worn_wall(wall: Wall, area: [Square], limit: Int) -> Bool {
 }
 
 fn is_near(wall: Wall, square: Square, patch: Patch, margin: Int) -> Bool {
-  box = patch.extent
+  box = patch.extent.box
   if not (box.along.from - margin <= square.along < box.along.to + margin) { return false }
   for around in box.around_from - margin..box.around_from + box.width + margin {
     if around.floor_mod(wall.circumference) == square.around { return true }
@@ -84,14 +84,13 @@ pub fn by_block(wall: Wall, request: Request, due: [Due]) -> List<List<Due>> {
     .values()
 }
 
-pub fn box_of(wall: Wall, request: Request, block: [Due]) -> Extent {
+pub fn box_of(wall: Wall, request: Request, block: [Due]) -> Region {
   clockwise = block.map(due => due.square).sorted_by(square => past_corner(wall, request, square))
   (first, last) = (clockwise[0], clockwise[clockwise.size - 1])
-  Extent {
+  Region {
     along: Span { from: block[0].square.along, to: block[block.size - 1].square.along + 1 },
     around_from: first.around,
     width: (last.around - first.around).floor_mod(wall.circumference) + 1,
-    area: block.size,
   }
 }
 
@@ -104,13 +103,13 @@ pub fn plan_for(scans: [Scan], limit: Int, request: Request) -> Plan {
       spacing = Spacing {
         along: lowered(
           job.spacing.along,
-          job.extent.along.to - job.extent.along.from,
+          job.box.along.to - job.box.along.from,
           request.reach.length,
         ),
-        around: lowered(job.spacing.around, job.extent.width, request.reach.width),
+        around: lowered(job.spacing.around, job.box.width, request.reach.width),
       }
 
-      Job { ..job, spacing, extent: padded(job.extent, spacing, request, due, wall.circumference) }
+      Job { ..job, spacing, box: padded(job, spacing, request, due, wall.circumference) }
     }),
   }
 }
@@ -127,7 +126,8 @@ pub fn draft_for(scans: [Scan], limit: Int, request: Request) -> Plan {
       else (wall.sizes.find_where(size => wall.sizes.all(other => other <= size))
         else panic("one is largest"))
     Job {
-      extent: box_of(wall, request, block),
+      box: box_of(wall, request, block),
+      due: block.size,
       spacing: spacing_of(scans[chosen]),
       patches: near.map(at => Size(at)),
     }
@@ -135,9 +135,9 @@ pub fn draft_for(scans: [Scan], limit: Int, request: Request) -> Plan {
 
   // Each sort keeps the order of its ties, so the last one matters most.
   ordered = jobs
-    .sorted_by(job => job.extent.around_from)
-    .sorted_by(job => job.extent.along.from)
-    .sorted_by(job => -job.extent.area)
+    .sorted_by(job => job.box.around_from)
+    .sorted_by(job => job.box.along.from)
+    .sorted_by(job => -job.due)
   with_patches = ordered.filter(job => job.patches.size > 0).sorted_by(job => job.patches[0])
   Plan {
     scope: request.scope,
@@ -157,24 +157,18 @@ pub fn lowered(chosen: Length, distance: Int, reach: Int) -> Length {
   spacing
 }
 
-pub fn holds(box: Extent, square: Square, circumference: Int) -> Bool {
+pub fn holds(box: Region, square: Square, circumference: Int) -> Bool {
   box.along.from <= square.along < box.along.to
     and (square.around - box.around_from).floor_mod(circumference) < box.width
 }
 
 // Opposite sides take turns to move out by a millimeter, unless that would break a rule.
-fn padded(
-  tight: Extent,
-  spacing: Spacing,
-  request: Request,
-  due: [Due],
-  circumference: Int,
-) -> Extent {
-  var box = tight
+fn padded(job: Job, spacing: Spacing, request: Request, due: [Due], circumference: Int) -> Region {
+  var box = job.box
   for sides in [[(0, 1, 0, 0), (1, 0, 0, 0)], [(0, 0, 0, 1), (0, 0, 1, 0)]] {
     for _ in 0..request.pad {
       for (upstream, downstream, counterclockwise, clockwise) in sides {
-        larger = Extent {
+        larger = Region {
           ..box,
           along: Span { from: box.along.from - upstream, to: box.along.to + downstream },
           around_from: (box.around_from - counterclockwise).floor_mod(circumference),
@@ -188,7 +182,7 @@ fn padded(
         )
             and whole_readings_fit(larger.width, spacing.around, request.reach.width)
             and larger.width <= circumference
-            and due.count(one => holds(larger, one.square, circumference)) == tight.area {
+            and due.count(one => holds(larger, one.square, circumference)) == job.due {
           box = larger
         }
       }

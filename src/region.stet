@@ -1,28 +1,23 @@
 // A rectangle of wall, which needn't be on the map.
-import ./extent { Extent }
 import ./scan { Length, Span }
 
 // It runs clockwise for `width` from `around_from`, which may take it over the top.
 pub data Region { along: Span, around_from: Int, width: Int }
 
-pub fn box(extent: Extent) -> Region {
-  Region { along: extent.along, around_from: extent.around_from, width: extent.width }
-}
-
-// The box around a patch, grown by `margin` on every side.
-pub fn around_patch(patch: Extent, margin: Int, turn: Length) -> Region {
-  proved require margin >= 0, patch.width > 0
+// The region with `margin` added on every side.
+pub fn Region.grown(self, margin: Int, turn: Length) -> Region {
+  proved require margin >= 0, @width > 0
   claim result.fits(turn)
   claim every along: Int {
     every around in 0..turn {
-      result.has(along, around, turn) == is_near(patch, margin, along, around, turn)
+      result.has(along, around, turn) == @is_near(margin, along, around, turn)
     }
   }
 
   Region {
-    along: Span { from: patch.along.from - margin, to: patch.along.to + margin },
-    around_from: (patch.around_from - margin).floor_mod(turn),
-    width: min(patch.width + 2 * margin, turn),
+    along: Span { from: @along.from - margin, to: @along.to + margin },
+    around_from: (@around_from - margin).floor_mod(turn),
+    width: min(@width + 2 * margin, turn),
   }
 }
 
@@ -55,14 +50,8 @@ pub spec fn Region.passes(self, around: Int, turn: Int) -> Bool {
     and (@around_from <= around < @around_from + @width or around < @around_from + @width - turn)
 }
 
-pub spec fn in_box(box: Extent, along: Int, around: Int, turn: Int) -> Bool {
-  Region { along: box.along, around_from: box.around_from, width: box.width }.has(
-    along, around, turn,
-  )
-}
-
-// The square is within the margin of a patch's box, going either way around the pipe.
-pub spec fn is_near(patch: Extent, margin: Int, along: Int, around: Int, turn: Length) -> Bool {
-  patch.along.from - margin <= along < patch.along.to + margin
-    and (around - (patch.around_from - margin)).floor_mod(turn) < patch.width + 2 * margin
+// The square is within the margin of the region, going either way around the pipe.
+pub spec fn Region.is_near(self, margin: Int, along: Int, around: Int, turn: Length) -> Bool {
+  @along.from - margin <= along < @along.to + margin
+    and (around - (@around_from - margin)).floor_mod(turn) < @width + 2 * margin
 }

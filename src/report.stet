@@ -1,9 +1,9 @@
 // Words the findings for the crew.
 import unicode
-import ./extent { Extent }
 import ./findings { Gap, Limit, Patch, Rescans }
 import ./mosaic { Mosaic }
 import ./plan { Plan }
+import ./region { Region }
 import ./scan { millimeters }
 
 // `names` has a name for each scan.
@@ -39,7 +39,7 @@ fn patch_section(patches: [Patch], limit: Limit, circumference: Int, names: [Tex
   title = "Patches thinner than {limit.text()} mm: {patches.size}\n"
   if patches.is_empty() { return title }
 
-  var rows: List<List<Text>> = [["Patch", "Thinnest", "At"] + extent_headings + ["Edge", "Scans"]]
+  var rows: List<List<Text>> = [["Patch", "Thinnest", "At"] + box_headings + ["Edge", "Scans"]]
   for at, patch in patches {
     spot = patch.thinnest
     var row: List<Text> = [
@@ -47,12 +47,12 @@ fn patch_section(patches: [Patch], limit: Limit, circumference: Int, names: [Tex
       millimeters(spot.thickness).text(),
       "{spot.along}, {spot.around}",
     ]
-    row += extent_cells(patch.extent, circumference)
+    row += box_cells(patch.extent.box, patch.extent.area, circumference)
     row += [if patch.may_be_larger { "open" } else { "closed" }, scan_names(patch.scans, names)]
     rows.push(row)
   }
 
-  var section = title + unicode.format_table(rows, [:left, :right, :left] + extent_alignments)
+  var section = title + unicode.format_table(rows, [:left, :right, :left] + box_alignments)
   if patches.any(patch => patch.may_be_larger) {
     section += "An open patch touches metal that wasn't measured, so it may be larger.\n"
   }
@@ -65,10 +65,10 @@ fn rescan_section(rescans: Rescans, circumference: Int, names: [Text]) -> Text {
   title = "Areas that need another scan: {count}\n"
   if count == 0 { return title }
 
-  var rows: List<List<Text>> = [["Rescan", "Reason"] + extent_headings + ["Scans"]]
+  var rows: List<List<Text>> = [["Rescan", "Reason"] + box_headings + ["Scans"]]
   add_gaps(edit rows, "lost contact", rescans.lost_contact, circumference, names)
   add_gaps(edit rows, "not scanned", rescans.not_scanned, circumference, names)
-  title + unicode.format_table(rows, [:left, :left] + extent_alignments)
+  title + unicode.format_table(rows, [:left, :left] + box_alignments)
 }
 
 fn add_gaps(
@@ -80,7 +80,7 @@ fn add_gaps(
 ) {
   for gap in gaps {
     var row: List<Text> = ["R{rows.size}", reason]
-    row += extent_cells(gap.extent, circumference)
+    row += box_cells(gap.extent.box, gap.extent.area, circumference)
     if not gap.scans.is_empty() { row.push(scan_names(gap.scans, names)) }
     rows.push(row)
   }
@@ -100,28 +100,28 @@ pub fn plan_text(plan: Plan, circumference: Int) -> Text {
   ]
   for at, job in jobs {
     var row: List<Text> = ["J{at + 1}"]
-    row += extent_cells(job.extent, circumference)
+    row += box_cells(job.box, job.due, circumference)
     row += ["{job.spacing.along}x{job.spacing.around}", patch_names(job.patches)]
     rows.push(row)
   }
 
-  section + unicode.format_table(rows, [:left] + extent_alignments)
+  section + unicode.format_table(rows, [:left] + box_alignments)
 }
 
 fn patch_names(patches: [Size]) -> Text {
   if patches.is_empty() { "none" } else { patches.map(at => "P{at + 1}").join(", ") }
 }
 
-const extent_headings: List<Text> = ["Along", "Around", "Length", "Width", "Area"]
-const extent_alignments: List<unicode.Align> = [:left, :left, :right, :right, :right]
+const box_headings: List<Text> = ["Along", "Around", "Length", "Width", "Area"]
+const box_alignments: List<unicode.Align> = [:left, :left, :right, :right, :right]
 
-fn extent_cells(size: Extent, circumference: Int) -> List<Text> {
+fn box_cells(box: Region, area: Int, circumference: Int) -> List<Text> {
   [
-    "{size.along.from} to {size.along.to}",
-    arc_text(size.around_from, size.width, circumference),
-    "{size.along.size()}",
-    "{size.width}",
-    "{size.area}",
+    "{box.along.from} to {box.along.to}",
+    arc_text(box.around_from, box.width, circumference),
+    "{box.along.size()}",
+    "{box.width}",
+    "{area}",
   ]
 }
 

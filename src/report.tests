@@ -2,7 +2,6 @@ import ./helpers { AroundZoom, Shift, Survey, Zoom, columns, drawn, drawn_reques
 import ./model { Wall }
 import ./plan as planner
 import ./plan_model
-import ./region { Region }
 import ./request { Reach, Request }
 import ./scan { Scan, Span }
 
@@ -72,7 +71,7 @@ fn expected(wall: Wall, limit: Int, scan_count: Int, zoom: Zoom = Zoom {}) -> Li
     lines.push(
       "P{at + 1}|{hundredths(spot.thickness)}|"
         + "{zoom.position(spot.along)}, {spot.around * zoom.around}|"
-        + "{box(patch.extent, zoom, circumference)}|{edge}{sources(patch.scans)}"
+        + "{box_words(patch.extent.box, patch.extent.area, zoom, circumference)}|{edge}{sources(patch.scans)}"
     )
   }
 
@@ -88,7 +87,9 @@ fn expected(wall: Wall, limit: Int, scan_count: Int, zoom: Zoom = Zoom {}) -> Li
 
   for at, gap in gaps {
     reason = if at < rescans.lost_contact.size { "lost contact" } else { "not scanned" }
-    lines.push("R{at + 1}|{reason}|{box(gap.extent, zoom, circumference)}{sources(gap.scans)}")
+    lines.push(
+      "R{at + 1}|{reason}|{box_words(gap.extent.box, gap.extent.area, zoom, circumference)}{sources(gap.scans)}"
+    )
   }
 
   lines
@@ -96,11 +97,11 @@ fn expected(wall: Wall, limit: Int, scan_count: Int, zoom: Zoom = Zoom {}) -> Li
 
 fn hundredths(count: Int) -> Text { "{count / 100}.{(count % 100).zero_pad(2)}" }
 
-fn box(size: Extent, zoom: Zoom, circumference: Int) -> Text {
-  (from, to) = (zoom.position(size.along.from), zoom.position(size.along.to))
-  (around_from, width) = (size.around_from * zoom.around, size.width * zoom.around)
+fn box_words(box: Region, area: Int, zoom: Zoom, circumference: Int) -> Text {
+  (from, to) = (zoom.position(box.along.from), zoom.position(box.along.to))
+  (around_from, width) = (box.around_from * zoom.around, box.width * zoom.around)
   around = arc_words(around_from, width, circumference)
-  "{from} to {to}|{around}|{to - from}|{width}|{size.area * zoom.along * zoom.around}"
+  "{from} to {to}|{around}|{to - from}|{width}|{area * zoom.along * zoom.around}"
 }
 
 fn arc_words(from: Int, width: Int, circumference: Int) -> Text {
@@ -185,11 +186,11 @@ fn expected_plan(small: Plan, request: Request, zoom: Zoom, circumference: Int) 
 
   for at, job in small.jobs {
     patches = job.patches.map(number => "P{number + 1}").join(", ")
-    (length, width) = (job.extent.along.size() * factor, job.extent.width * factor)
+    (length, width) = (job.box.along.size() * factor, job.box.width * factor)
     along = plan_model.lowered(job.spacing.along * factor, length, request.reach.length)
     around = plan_model.lowered(job.spacing.around * factor, width, request.reach.width)
     lines.push(
-      "J{at + 1}|{box(job.extent, zoom, circumference)}|{along}x{around}|"
+      "J{at + 1}|{box_words(job.box, job.due, zoom, circumference)}|{along}x{around}|"
         + if patches == "" { "none" } else { patches }
     )
   }
