@@ -129,7 +129,7 @@ fn due_at(map: Mosaic, scope: Region, zones: [Region], tolerable: Mask, along: I
   turn = map.grid.circumference
   near = union(arcs_of(zones, turn))
   var arcs = copy near
-  if scope.along.has(along) { arcs.extend(scope.arcs(turn)) }
+  if scope.along.has(along) { arcs.extend(scope.arc(turn).spans()) }
   wanted = union(arcs)
   prove every around: Int {
     in_spans(near, around) == any zone in zones { zone.has(along, around, turn) }
@@ -150,7 +150,7 @@ fn arcs_of(zones: [Region], turn: Length) -> List<Span> {
     in_spans(result, around) == any zone in zones { zone.passes(around, turn) }
   }
 
-  zones.flat_map(zone => zone.arcs(turn))
+  zones.flat_map(zone => zone.arc(turn).spans())
 }
 
 // The same positions, as spans that are in order and apart.

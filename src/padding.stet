@@ -105,7 +105,7 @@ fn is_clear(strip: Region, bands: [Band], turn: Length) -> Bool {
   proved require are_in_order(bands), strip.fits(turn)
   claim result == has_nothing_due(strip, bands, turn)
 
-  not strip.arcs(turn).any(arc => due.is_any_in(bands, strip.along, arc))
+  not strip.arc(turn).spans().any(around => due.is_any_in(bands, strip.along, around))
 }
 
 spec fn has_nothing_due(strip: Region, bands: [Band], turn: Int) -> Bool {

@@ -311,8 +311,8 @@ fn share_is_near(share: Region, zone: Region, bands: [Band], turn: Length) -> Bo
   proved require are_in_order(bands)
 
   along = share.along.common(zone.along)
-  share.arcs(turn)
-    .any(arc => zone.arcs(turn).any(other => due.is_any_in(bands, along, arc.common(other))))
+  (own, near) = (share.arc(turn).spans(), zone.arc(turn).spans())
+  own.any(span => near.any(other => due.is_any_in(bands, along, span.common(other))))
 }
 
 fn spacing_for(lost_by: u32?, near: [Size], patches: [Patch], spacings: [Spacing]) -> Spacing {

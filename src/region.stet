@@ -1,5 +1,5 @@
 // A rectangle of wall, which needn't be on the map.
-import ./scan { Length, Span }
+import ./scan { Arc, Length, Span }
 
 // It runs clockwise for `width` from `around_from`, which may take it over the top.
 pub data Region { along: Span, around_from: Int, width: Int }
@@ -21,21 +21,18 @@ pub fn Region.grown(self, margin: Int, turn: Length) -> Region {
   }
 }
 
-// Its stretches around the pipe, before the top and past it. The second may be empty.
-pub fn Region.arcs(self, turn: Length) -> [Span; 2] {
+// Where it lies around the pipe.
+pub fn Region.arc(self, turn: Length) -> Arc {
   claim every around: Int {
-    if @fits(turn) {
-      (result[0].has(around) or result[1].has(around)) == @passes(around, turn)
-    }
+    if @fits(turn) { result.has(around) == @passes(around, turn) }
   }
 
-  to = @around_from + @width
-  [Span { from: @around_from, to: min(to, turn) }, Span { from: 0, to: max(to - turn, 0) }]
+  Arc(@around_from, @width, turn)
 }
 
 // How much of a rectangle that doesn't cross the top is in the region.
 pub fn Region.area_in(self, along: Span, around: Span, turn: Length) -> Int {
-  @along.common(along).size() * @arcs(turn).sum(arc => arc.common(around).size())
+  @along.common(along).size() * @arc(turn).spans().sum(span => span.common(around).size())
 }
 
 pub spec fn Region.fits(self, turn: Int) -> Bool { 0 <= @around_from < turn and 0 < @width <= turn }

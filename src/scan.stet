@@ -91,6 +91,16 @@ pub fn Span.common(self, other: Span) -> Span {
 // A stretch around the pipe. `past_top` is empty unless it carries on over the top.
 pub data Arc { before_top: Span, past_top: Span }
 
+// Runs clockwise for `width` from `from`, and is split at the top.
+pub fn Arc.new(from: Int, width: Int, circumference: Length) -> Arc {
+  to = from + width
+  Arc {
+    before_top: Span { from, to: min(to, circumference) },
+    past_top: Span { from: 0, to: max(to - circumference, 0) },
+  }
+}
+
+pub fn Arc.spans(self) -> [Span; 2] { [@before_top, @past_top] }
 pub fn Arc.has(self, position: Int) -> Bool { @before_top.has(position) or @past_top.has(position) }
 
 // The rectangle of wall that one reading stands for.
@@ -120,11 +130,7 @@ pub fn Scan.arc_around(self, step: Step) -> Arc {
   }
 
   from = @around().start(@origin_around, step).floor_mod(@circumference)
-  to = from + @around().spacing
-  Arc {
-    before_top: Span { from, to: min(to, @circumference) },
-    past_top: Span { from: 0, to: max(to - @circumference, 0) },
-  }
+  Arc(from, @around().spacing, @circumference)
 }
 
 pub fn Scan.footprint(self, line: Step, sample: Step) -> Footprint {
