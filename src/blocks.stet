@@ -23,29 +23,30 @@ pub fn shares(
   bands: [Band],
   scope: Region,
   reach: Reach,
-  turn: Length,
+  circumference: Length,
   spacings: [Spacing],
 ) -> List<Share> {
-  proved require scope.fits(turn)
+  proved require scope.fits(circumference)
   claim if succeeds {
     result.size <= 10_000 and every share in result {
-      is_within(share.box, reach) and is_rectangle(share.box, turn)
+      is_within(share.box, reach) and is_rectangle(share.box, circumference)
     }
   }
 
   claim if succeeds {
     every i in 0..result.size {
-      every j in 0..i { are_apart(result[i].box, result[j].box, turn) }
+      every j in 0..i { are_apart(result[i].box, result[j].box, circumference) }
     }
   }
 
   claim if succeeds {
     every along: Int {
-      every around in 0..turn {
+      every around in 0..circumference {
         every lost_by: u32? {
           if in_bands(bands, along, around, lost_by) {
             any share in result {
-              share.box.has(along, around, turn) and is_as_fine(share.lost_by, lost_by, spacings)
+              share.box.has(along, around, circumference)
+                and is_as_fine(share.lost_by, lost_by, spacings)
             }
           }
         }
@@ -56,13 +57,13 @@ pub fn shares(
   var works = Map<Block, Work>()
   for at, band in bands {
     invariant every along: Int {
-      every around in 0..turn {
+      every around in 0..circumference {
         every lost_by: u32? {
           if in_bands(bands[..at], along, around, lost_by) {
             covers(
               works,
               along - scope.along.from,
-              past_corner(scope, around, turn),
+              past_corner(scope, around, circumference),
               lost_by,
               spacings,
             )
@@ -71,66 +72,67 @@ pub fn shares(
       }
     }
 
-    add_band(edit works, band, scope, reach, turn, spacings)
+    add_band(edit works, band, scope, reach, circumference, spacings)
   }
 
-  result_of(works, scope, reach, turn, spacings)
+  result_of(works, scope, reach, circumference, spacings)
 }
 
 fn result_of(
   works: Map<Block, Work>,
   scope: Region,
   reach: Reach,
-  turn: Length,
+  circumference: Length,
   spacings: [Spacing],
 ) -> List<Share> {
-  proved require scope.fits(turn), are_sound(works, reach, turn)
+  proved require scope.fits(circumference), are_sound(works, reach, circumference)
   claim result.size <= 10_000 and every share in result {
-    is_within(share.box, reach) and is_rectangle(share.box, turn)
+    is_within(share.box, reach) and is_rectangle(share.box, circumference)
   }
 
   claim every i in 0..result.size {
-    every j in 0..i { are_apart(result[i].box, result[j].box, turn) }
+    every j in 0..i { are_apart(result[i].box, result[j].box, circumference) }
   }
 
   claim every along: Int {
-    every around in 0..turn {
+    every around in 0..circumference {
       every lost_by: u32? {
         if covers(
           works,
           along - scope.along.from,
-          past_corner(scope, around, turn),
+          past_corner(scope, around, circumference),
           lost_by,
           spacings,
         ) {
           any share in result {
-            share.box.has(along, around, turn) and is_as_fine(share.lost_by, lost_by, spacings)
+            share.box.has(along, around, circumference)
+              and is_as_fine(share.lost_by, lost_by, spacings)
           }
         }
       }
     }
   }
 
-  works.values().map(work => share_of(work, scope, turn))
+  works.values().map(work => share_of(work, scope, circumference))
 }
 
-fn share_of(work: Work, scope: Region, turn: Length) -> Share {
-  proved require scope.fits(turn), 0 <= work.around.from < work.around.to <= turn
-  claim result.lost_by == work.lost_by and result.box.fits(turn)
+fn share_of(work: Work, scope: Region, circumference: Length) -> Share {
+  proved require scope.fits(circumference), 0 <= work.around.from < work.around.to <= circumference
+  claim result.lost_by == work.lost_by and result.box.fits(circumference)
   claim result.box.along.to - result.box.along.from == work.along.to - work.along.from
   claim result.box.width == work.around.to - work.around.from
   claim every along: Int {
     every around: Int {
-      result.box.has(along, around, turn)
-        == (0 <= around < turn
-          and work.has(along - scope.along.from, past_corner(scope, around, turn)))
+      result.box.has(along, around, circumference)
+        == (0 <= around < circumference
+          and work.has(along - scope.along.from, past_corner(scope, around, circumference)))
     }
   }
 
   Share {
     box: Region {
       along: work.along.shifted(scope.along.from),
-      around_from: (work.around.from + scope.around_from) % turn,
+      around_from: (work.around.from + scope.around_from) % circumference,
       width: work.around.size(),
     },
     due: work.area,
@@ -143,23 +145,23 @@ fn add_band(
   band: Band,
   scope: Region,
   reach: Reach,
-  turn: Length,
+  circumference: Length,
   spacings: [Spacing],
 ) {
-  proved require scope.fits(turn), are_sound(works, reach, turn)
+  proved require scope.fits(circumference), are_sound(works, reach, circumference)
   claim if succeeds {
-    are_sound(works, reach, turn) and extends(works, old works, spacings)
+    are_sound(works, reach, circumference) and extends(works, old works, spacings)
   }
 
   claim if succeeds {
     every along in band.along.from..band.along.to {
-      every around in 0..turn {
+      every around in 0..circumference {
         every lost_by: u32? {
           if in_pieces(band.pieces, around, lost_by) {
             covers(
               works,
               along - scope.along.from,
-              past_corner(scope, around, turn),
+              past_corner(scope, around, circumference),
               lost_by,
               spacings,
             )
@@ -169,16 +171,16 @@ fn add_band(
     }
   }
 
-  (length, ring) = (band.along.shifted(-scope.along.from), Span { from: 0, to: turn })
+  (length, ring) = (band.along.shifted(-scope.along.from), Span { from: 0, to: circumference })
   for at, piece in band.pieces {
     invariant every along in band.along.from..band.along.to {
-      every around in 0..turn {
+      every around in 0..circumference {
         every lost_by: u32? {
           if in_pieces(band.pieces[..at], around, lost_by) {
             covers(
               works,
               along - scope.along.from,
-              past_corner(scope, around, turn),
+              past_corner(scope, around, circumference),
               lost_by,
               spacings,
             )
@@ -189,8 +191,16 @@ fn add_band(
 
     // The part of a piece that's before the corner belongs at the ring's end.
     after = piece.around.shifted(-scope.around_from)
-    add(edit works, length, after.common(ring), piece.lost_by, reach, turn, spacings)
-    add(edit works, length, after.shifted(turn).common(ring), piece.lost_by, reach, turn, spacings)
+    add(edit works, length, after.common(ring), piece.lost_by, reach, circumference, spacings)
+    add(
+      edit works,
+      length,
+      after.shifted(circumference).common(ring),
+      piece.lost_by,
+      reach,
+      circumference,
+      spacings,
+    )
   }
 }
 
@@ -201,13 +211,13 @@ fn add(
   around: Span,
   lost_by: u32?,
   reach: Reach,
-  turn: Length,
+  circumference: Length,
   spacings: [Spacing],
 ) {
-  proved require are_sound(works, reach, turn), along.from < along.to
-  proved require around.is_empty() or (0 <= around.from and around.to <= turn)
+  proved require are_sound(works, reach, circumference), along.from < along.to
+  proved require around.is_empty() or (0 <= around.from and around.to <= circumference)
   claim if succeeds {
-    are_sound(works, reach, turn) and extends(works, old works, spacings)
+    are_sound(works, reach, circumference) and extends(works, old works, spacings)
   }
 
   claim if succeeds {
@@ -236,7 +246,7 @@ fn add(
 
       (length, width) = (part_in(along, row, reach.length), part_in(around, column, reach.width))
       part = Work { along: length, around: width, area: length.size() * width.size(), lost_by }
-      add_part(edit works, Block { row, column }, part, reach, turn, spacings)
+      add_part(edit works, Block { row, column }, part, reach, circumference, spacings)
     }
   }
 }
@@ -246,12 +256,12 @@ fn add_part(
   block: Block,
   part: Work,
   reach: Reach,
-  turn: Length,
+  circumference: Length,
   spacings: [Spacing],
 ) {
-  proved require are_sound(works, reach, turn), part.is_in(block, reach, turn)
+  proved require are_sound(works, reach, circumference), part.is_in(block, reach, circumference)
   claim if succeeds {
-    are_sound(works, reach, turn) and extends(works, old works, spacings)
+    are_sound(works, reach, circumference) and extends(works, old works, spacings)
   }
 
   claim every x in part.along.from..part.along.to {
@@ -302,14 +312,16 @@ pub spec fn is_within(box: Region, reach: Reach) -> Bool {
 }
 
 // It isn't empty, and goes at most once around.
-pub spec fn is_rectangle(box: Region, turn: Int) -> Bool {
-  box.along.from < box.along.to and 0 <= box.around_from < turn and 0 < box.width <= turn
+pub spec fn is_rectangle(box: Region, circumference: Int) -> Bool {
+  box.along.from < box.along.to
+    and 0 <= box.around_from < circumference
+    and 0 < box.width <= circumference
 }
 
-pub spec fn are_apart(a: Region, b: Region, turn: Int) -> Bool {
+pub spec fn are_apart(a: Region, b: Region, circumference: Int) -> Bool {
   every along: Int {
     every around: Int {
-      not (a.has(along, around, turn) and b.has(along, around, turn))
+      not (a.has(along, around, circumference) and b.has(along, around, circumference))
     }
   }
 }
@@ -325,9 +337,9 @@ pub spec fn size_of(scan: u32, spacings: [Spacing]) -> Int {
   if scan < spacings.size { spacings[scan].along * spacings[scan].around } else { 0 }
 }
 
-spec fn past_corner(scope: Region, around: Int, turn: Int) -> Int {
+spec fn past_corner(scope: Region, around: Int, circumference: Int) -> Int {
   if around < scope.around_from {
-    around + turn - scope.around_from
+    around + circumference - scope.around_from
   } else {
     around - scope.around_from
   }
@@ -337,15 +349,15 @@ spec fn Work.has(self, x: Int, y: Int) -> Bool {
   @along.from <= x < @along.to and @around.from <= y < @around.to
 }
 
-spec fn Work.is_in(self, block: Block, reach: Reach, turn: Int) -> Bool {
+spec fn Work.is_in(self, block: Block, reach: Reach, circumference: Int) -> Bool {
   block.row * reach.length <= @along.from < @along.to <= (block.row + 1) * reach.length
     and block.column * reach.width <= @around.from < @around.to <= (block.column + 1) * reach.width
     and 0 <= @around.from
-    and @around.to <= turn
+    and @around.to <= circumference
 }
 
-spec fn are_sound(works: Map<Block, Work>, reach: Reach, turn: Int) -> Bool {
-  works.size <= 10_000 and every block, work in works { work.is_in(block, reach, turn) }
+spec fn are_sound(works: Map<Block, Work>, reach: Reach, circumference: Int) -> Bool {
+  works.size <= 10_000 and every block, work in works { work.is_in(block, reach, circumference) }
 }
 
 spec fn covers(

@@ -14,8 +14,8 @@ pub data Band { along: Span, pieces: List<Piece> } where along.from < along.to
 
 // Returns the bands that have due metal, in order. `zones` are the places near open patches.
 pub fn find(map: Mosaic, scope: Region, zones: [Region], tolerable: Mask) -> List<Band> {
-  spec turn = map.grid.circumference
-  proved require scope.fits(turn), every zone in zones { zone.fits(turn) }
+  spec circumference = map.grid.circumference
+  proved require scope.fits(circumference), every zone in zones { zone.fits(circumference) }
   claim are_in_order(result)
   claim every along: Int {
     every around: Int {
@@ -126,17 +126,17 @@ fn due_at(map: Mosaic, scope: Region, zones: [Region], tolerable: Mask, along: I
     }
   }
 
-  turn = map.grid.circumference
-  near = union(arcs_of(zones, turn))
+  circumference = map.grid.circumference
+  near = union(arcs_of(zones, circumference))
   var arcs = copy near
-  if scope.along.has(along) { arcs.extend(scope.arc(turn).spans()) }
+  if scope.along.has(along) { arcs.extend(scope.arc(circumference).spans()) }
   wanted = union(arcs)
   prove every around: Int {
-    in_spans(near, around) == any zone in zones { zone.has(along, around, turn) }
+    in_spans(near, around) == any zone in zones { zone.has(along, around, circumference) }
   }
 
   prove every around: Int {
-    in_spans(wanted, around) == (in_spans(near, around) or scope.has(along, around, turn))
+    in_spans(wanted, around) == (in_spans(near, around) or scope.has(along, around, circumference))
   }
 
   row = map.grid.along.cell_at(along)
@@ -144,13 +144,13 @@ fn due_at(map: Mosaic, scope: Region, zones: [Region], tolerable: Mask, along: I
   due_in_ring(map, row, tolerable, near, wanted)
 }
 
-fn arcs_of(zones: [Region], turn: Length) -> List<Span> {
-  proved require every zone in zones { zone.fits(turn) }
+fn arcs_of(zones: [Region], circumference: Length) -> List<Span> {
+  proved require every zone in zones { zone.fits(circumference) }
   claim every around: Int {
-    in_spans(result, around) == any zone in zones { zone.passes(around, turn) }
+    in_spans(result, around) == any zone in zones { zone.passes(around, circumference) }
   }
 
-  zones.flat_map(zone => zone.arc(turn).spans())
+  zones.flat_map(zone => zone.arc(circumference).spans())
 }
 
 // The same positions, as spans that are in order and apart.
@@ -309,17 +309,23 @@ pub fn is_any_in(bands: [Band], along: Span, around: Span) -> Bool {
 pub data Tally { confirmed: Int, due: Int, tolerated: Int }
 
 pub fn tally(map: Mosaic, scope: Region, bands: [Band]) -> Tally {
-  turn = map.grid.circumference
+  circumference = map.grid.circumference
   var confirmed = 0
   for row, cells in map.cells {
     for column, cell in cells {
       if is_confirmed(cell) {
-        confirmed += scope.area_in(map.grid.along.span(row), map.grid.rings[row].span(column), turn)
+        confirmed += scope.area_in(
+          map.grid.along.span(row),
+          map.grid.rings[row].span(column),
+          circumference,
+        )
       }
     }
   }
 
-  due = bands.sum(band => band.pieces.sum(piece => scope.area_in(band.along, piece.around, turn)))
+  due = bands.sum(
+    band => band.pieces.sum(piece => scope.area_in(band.along, piece.around, circumference))
+  )
   Tally { confirmed, due, tolerated: scope.along.size() * scope.width - confirmed - due }
 }
 
@@ -334,12 +340,12 @@ pub spec fn is_due(
   around: Int,
   lost_by: u32?,
 ) -> Bool {
-  (turn, entry) = (map.grid.circumference, map.entry_at(along, around))
+  (circumference, entry) = (map.grid.circumference, map.entry_at(along, around))
   is_tolerable = map.grid.place_at(along, around) is some(place) and tolerable.has(place)
   entry?.finest.is_lost != false
     and entry?.finest.scan == lost_by
-    and ((any zone in zones { zone.has(along, around, turn) })
-      or (scope.has(along, around, turn) and not is_tolerable))
+    and ((any zone in zones { zone.has(along, around, circumference) })
+      or (scope.has(along, around, circumference) and not is_tolerable))
 }
 
 spec fn is_due_in(

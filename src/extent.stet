@@ -46,31 +46,38 @@ fn arc_around(grid: Grid, group: [Place]) -> Span {
 }
 
 // Widens an arc to take in a cell that touches it.
-fn joined(arc: Span, cell: Span, turn: Length) -> Span {
-  proved require 0 <= arc.from < turn, arc.from < arc.to <= arc.from + turn
-  proved require 0 <= cell.from < cell.to <= turn, meets(arc, cell, turn)
-  claim 0 <= result.from < turn and result.from < result.to <= result.from + turn
-  claim every around in 0..turn {
-    is_in_arc(around, result.from, result.to - result.from, turn)
-      == (is_in_arc(around, arc.from, arc.to - arc.from, turn) or cell.has(around))
+fn joined(arc: Span, cell: Span, circumference: Length) -> Span {
+  proved require 0 <= arc.from < circumference, arc.from < arc.to <= arc.from + circumference
+  proved require 0 <= cell.from < cell.to <= circumference, meets(arc, cell, circumference)
+  claim 0 <= result.from < circumference and result.from < result.to <= result.from + circumference
+  claim every around in 0..circumference {
+    is_in_arc(around, result.from, result.to - result.from, circumference)
+      == (is_in_arc(around, arc.from, arc.to - arc.from, circumference) or cell.has(around))
   }
 
-  shift = if cell.to < arc.from { turn } else if cell.from > arc.to { -turn } else { 0 }
+  shift = if cell.to < arc.from {
+    circumference
+  } else if cell.from > arc.to {
+    -circumference
+  } else {
+    0
+  }
+
   (from, to) = (min(arc.from, cell.from + shift), max(arc.to, cell.to + shift))
-  if to - from >= turn {
-    Span { from: 0, to: turn }  // A ring has no first cell, so it's measured from the top.
+  if to - from >= circumference {
+    Span { from: 0, to: circumference }  // A ring has no first cell, so it's measured from the top.
   } else if from < 0 {
-    Span { from: from + turn, to: to + turn }
+    Span { from: from + circumference, to: to + circumference }
   } else {
     Span { from, to }
   }
 }
 
 // They overlap or share an end, on this turn around the pipe or on one next to it.
-spec fn meets(arc: Span, cell: Span, turn: Int) -> Bool {
+spec fn meets(arc: Span, cell: Span, circumference: Int) -> Bool {
   (cell.from <= arc.to and arc.from <= cell.to)
-    or cell.from + turn <= arc.to
-    or arc.from <= cell.to - turn
+    or cell.from + circumference <= arc.to
+    or arc.from <= cell.to - circumference
 }
 
 proof fn next_cell_meets(grid: Grid, group: [Place], at: Size, arc: Span) {
@@ -120,8 +127,8 @@ spec fn is_arc_of(from: Int, width: Int, grid: Grid, group: [Place]) -> Bool {
     }
 }
 
-spec fn is_in_arc(around: Int, from: Int, width: Int, turn: Int) -> Bool {
-  from <= around < from + width or around < from + width - turn
+spec fn is_in_arc(around: Int, from: Int, width: Int, circumference: Int) -> Bool {
+  from <= around < from + width or around < from + width - circumference
 }
 
 spec fn is_in_cell(around: Int, grid: Grid, place: Place) -> Bool {

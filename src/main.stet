@@ -202,10 +202,10 @@ fn make_plan(options: Options, map: Mosaic, spacings: [Spacing]) -> Plan? {
   }
 
   reach = try options.plan
-  turn = map.grid.circumference
-  scope = (options.scope else request.all_of(map.grid.along.whole())).region(turn)
+  circumference = map.grid.circumference
+  scope = (options.scope else request.all_of(map.grid.along.whole())).region(circumference)
     else fail Failure.no_plan(
-      "--scope needs a FROM from 0 to {turn - 1} around this pipe, and a different TO from 1 to {turn}"
+      "--scope needs a FROM from 0 to {circumference - 1} around this pipe, and a different TO from 1 to {circumference}"
     )
 
   margin = options.margin?.millimeters else request.default_margin
@@ -232,9 +232,9 @@ fn run(options: Options) {
     any make_plan(given, planned, _) returned _ { given == options and planned == saved }
   }
 
-  claim before report.plan_text(shown, turn) {
+  claim before report.plan_text(shown, circumference) {
     any make_plan(_, planned, _) returned made {
-      made == shown and turn == planned.grid.circumference
+      made == shown and circumference == planned.grid.circumference
     }
   }
 

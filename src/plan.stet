@@ -19,8 +19,7 @@ pub data Plan { scope: Region, tally: Tally, jobs: List<Job> }
 
 // `spacings` has one for each scan.
 pub fn make(map: Mosaic, limit: Limit, spacings: [Spacing], request: Request) -> Plan {
-  spec circumference = map.grid.circumference
-  proved require request.scope.fits(circumference), are_spacings_of(spacings, map)
+  proved require request.scope.fits(map.grid.circumference), are_spacings_of(spacings, map)
 
   // No job exceeds the reach.
   claim if succeeds {
@@ -36,7 +35,7 @@ pub fn make(map: Mosaic, limit: Limit, spacings: [Spacing], request: Request) ->
   claim if succeeds and request.pad == 0 {
     every i in 0..result.jobs.size {
       every j in 0..i {
-        are_apart(result.jobs[i].box, result.jobs[j].box, circumference)
+        are_apart(result.jobs[i].box, result.jobs[j].box, map.grid.circumference)
       }
     }
   }
@@ -54,7 +53,7 @@ pub fn make(map: Mosaic, limit: Limit, spacings: [Spacing], request: Request) ->
           along,
           around,
         ) {
-          is_in_one_at_most(result.jobs, along, around, circumference)
+          is_in_one_at_most(result.jobs, along, around, map.grid.circumference)
         }
       }
     }
@@ -84,14 +83,15 @@ pub fn make(map: Mosaic, limit: Limit, spacings: [Spacing], request: Request) ->
   claim if succeeds {
     every along: Int {
       every around: Int {
-        if (request.scope.has(along, around, circumference) and map.entry_at(along, around) is none)
+        if (request.scope.has(along, around, map.grid.circumference)
+              and map.entry_at(along, around) is none)
             or (not is_valid_at(map, along, around)
               and is_near_an_open_patch(
                 findings.patches(map, limit),
                 request.margin,
                 along,
                 around,
-                circumference,
+                map.grid.circumference,
               )) {
           any job in result.jobs { job.confirms(map, along, around) }
         }
@@ -103,7 +103,7 @@ pub fn make(map: Mosaic, limit: Limit, spacings: [Spacing], request: Request) ->
   claim if succeeds {
     every along: Int {
       every around: Int {
-        if request.scope.has(along, around, circumference)
+        if request.scope.has(along, around, map.grid.circumference)
             and may_be_in_a_pit(map, findings.rescans(map), limit, along, around) {
           any job in result.jobs { job.confirms(map, along, around) }
         }
@@ -127,33 +127,37 @@ pub fn make(map: Mosaic, limit: Limit, spacings: [Spacing], request: Request) ->
         == (request.scope.along.to - request.scope.along.from) * request.scope.width
   }
 
-  (scope, turn) = (request.scope, map.grid.circumference)
+  (scope, circumference) = (request.scope, map.grid.circumference)
   patches = findings.patches(map, limit)
   bands = due_metal(map, patches, findings.rescans(map), limit, request)
-  shares = blocks.shares(bands, scope, request.reach, turn, spacings)
+  shares = blocks.shares(bands, scope, request.reach, circumference, spacings)
     .sorted_by(share => share.box.along.from)
-  near = patches_near(shares, bands, patches, request, turn)
+  near = patches_near(shares, bands, patches, request, circumference)
   jobs = jobs_for(shares, near, patches, spacings, request.reach).sorted_by(job => urgency(job))
   prove every along: Int {
     every around: Int {
       if is_due(map, patches, findings.rescans(map), limit, request, along, around) {
-        0 <= around < turn
+        0 <= around < circumference
           and due.in_bands(bands, along, around, map.entry_at(along, around)?.finest.scan)
           and due.has_square(bands, along, around)
-          and is_in_one_at_most(jobs, along, around, turn)
+          and is_in_one_at_most(jobs, along, around, circumference)
           and any job in jobs { job.confirms(map, along, around) }
       }
     }
   }
 
-  Plan { scope, tally: due.tally(map, scope, bands), jobs: with_pads(jobs, bands, request, turn) }
+  Plan {
+    scope,
+    tally: due.tally(map, scope, bands),
+    jobs: with_pads(jobs, bands, request, circumference),
+  }
 }
 
 // This comes last, so that the pad has no say in a job's patches, its spacing or its place in line.
-fn with_pads(jobs: [Job], bands: [Band], request: Request, turn: Length) -> List<Job> {
+fn with_pads(jobs: [Job], bands: [Band], request: Request, circumference: Length) -> List<Job> {
   proved require are_in_order(bands)
   proved require every job in jobs {
-    is_rectangle(job.box, turn) and can_be_scanned(job.box, job.spacing, request.reach)
+    is_rectangle(job.box, circumference) and can_be_scanned(job.box, job.spacing, request.reach)
   }
 
   claim result.size == jobs.size and every at, job in jobs {
@@ -162,21 +166,22 @@ fn with_pads(jobs: [Job], bands: [Band], request: Request, turn: Length) -> List
       request.pad,
       coverage.usable(request.reach, job.spacing),
       bands,
-      turn,
+      circumference,
     )
       and result[at].spacing == job.spacing
       and result[at].patches == job.patches
       and result[at].due == job.due
       and is_within(result[at].box, request.reach)
       and can_be_scanned(result[at].box, job.spacing, request.reach)
-      and padding.adds_nothing_due(result[at].box, job.box, bands, turn)
+      and padding.adds_nothing_due(result[at].box, job.box, bands, circumference)
   }
 
   claim if request.pad == 0 { result == jobs }
   claim every along: Int {
     every around: Int {
-      if due.has_square(bands, along, around) and is_in_one_at_most(jobs, along, around, turn) {
-        is_in_one_at_most(result, along, around, turn)
+      if due.has_square(bands, along, around)
+          and is_in_one_at_most(jobs, along, around, circumference) {
+        is_in_one_at_most(result, along, around, circumference)
       }
     }
   }
@@ -188,7 +193,7 @@ fn with_pads(jobs: [Job], bands: [Band], request: Request, turn: Length) -> List
       request.pad,
       coverage.usable(request.reach, job.spacing),
       bands,
-      turn,
+      circumference,
     ),
   })
 }
@@ -252,29 +257,29 @@ fn due_metal(
   due.find(map, request.scope, zones, due.tolerable_cells(map, rescans, limit, request.tolerance))
 }
 
-fn zones_of(patches: [Patch], margin: Positive, turn: Length) -> List<Region> {
+fn zones_of(patches: [Patch], margin: Positive, circumference: Length) -> List<Region> {
   proved require every patch in patches { patch.extent.box.width > 0 }
-  claim every zone in result { zone.fits(turn) }
+  claim every zone in result { zone.fits(circumference) }
   claim every along: Int {
     every around: Int {
-      (any zone in result { zone.has(along, around, turn) })
-        == is_near_an_open_patch(patches, margin, along, around, turn)
+      (any zone in result { zone.has(along, around, circumference) })
+        == is_near_an_open_patch(patches, margin, along, around, circumference)
     }
   }
 
   var zones = List<Region>()
   for patch in patches {
-    if zone_of(patch, margin, turn) is some(zone) { zones.push(zone) }
+    if zone_of(patch, margin, circumference) is some(zone) { zones.push(zone) }
   }
 
   zones
 }
 
 // The places near a patch, if it's open.
-fn zone_of(patch: Patch, margin: Positive, turn: Length) -> Region? {
+fn zone_of(patch: Patch, margin: Positive, circumference: Length) -> Region? {
   proved require patch.extent.box.width > 0
 
-  if patch.may_be_larger { patch.extent.box.grown(margin, turn) } else { none }
+  if patch.may_be_larger { patch.extent.box.grown(margin, circumference) } else { none }
 }
 
 // For each share, the open patches that any of its due metal is near. The shares have to be in
@@ -284,7 +289,7 @@ fn patches_near(
   bands: [Band],
   patches: [Patch],
   request: Request,
-  turn: Length,
+  circumference: Length,
 ) -> List<List<Size>> {
   proved require every patch in patches { patch.extent.box.width > 0 }
   proved require are_in_order(bands)
@@ -292,14 +297,14 @@ fn patches_near(
 
   var near = List.filled(shares.size, List<Size>())
   for number, patch in patches {
-    zone = zone_of(patch, request.margin, turn) else continue
+    zone = zone_of(patch, request.margin, circumference) else continue
 
     // No share is longer than the reach, so those that begin further upstream miss the zone.
     upstream = zone.along.from - request.reach.length
     first = shares.partition_point(share => share.box.along.from <= upstream)
     end = shares.partition_point(share => share.box.along.from < zone.along.to)
     for at in first..end {
-      if share_is_near(shares[at].box, zone, bands, turn) { near[at].push(number) }
+      if share_is_near(shares[at].box, zone, bands, circumference) { near[at].push(number) }
     }
   }
 
@@ -307,11 +312,11 @@ fn patches_near(
 }
 
 // It isn't enough for the boxes to overlap, since they may do so only on metal that isn't due.
-fn share_is_near(share: Region, zone: Region, bands: [Band], turn: Length) -> Bool {
+fn share_is_near(share: Region, zone: Region, bands: [Band], circumference: Length) -> Bool {
   proved require are_in_order(bands)
 
   along = share.along.common(zone.along)
-  (own, near) = (share.arc(turn).spans(), zone.arc(turn).spans())
+  (own, near) = (share.arc(circumference).spans(), zone.arc(circumference).spans())
   own.any(span => near.any(other => due.is_any_in(bands, along, span.common(other))))
 }
 
@@ -378,10 +383,10 @@ pub spec fn is_near_an_open_patch(
   margin: Int,
   along: Int,
   around: Int,
-  turn: Length,
+  circumference: Length,
 ) -> Bool {
-  0 <= around < turn and any patch in patches {
-    patch.may_be_larger and patch.extent.box.is_near(margin, along, around, turn)
+  0 <= around < circumference and any patch in patches {
+    patch.may_be_larger and patch.extent.box.is_near(margin, along, around, circumference)
   }
 }
 
@@ -391,10 +396,11 @@ pub spec fn Job.confirms(self, map: Mosaic, along: Int, around: Int) -> Bool {
     and if map.entry_at(along, around) is some(entry) { @reading_size() <= entry.finest.size }
 }
 
-spec fn is_in_one_at_most(jobs: [Job], along: Int, around: Int, turn: Int) -> Bool {
+spec fn is_in_one_at_most(jobs: [Job], along: Int, around: Int, circumference: Int) -> Bool {
   every i in 0..jobs.size {
     every j in 0..i {
-      not (jobs[i].box.has(along, around, turn) and jobs[j].box.has(along, around, turn))
+      not (jobs[i].box.has(along, around, circumference)
+        and jobs[j].box.has(along, around, circumference))
     }
   }
 }

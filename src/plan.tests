@@ -73,18 +73,18 @@ fn carried_out(job: Job, circumference: Length) -> Scan {
 }
 
 fn expect_all_confirmed(scans: [Scan], request: Request) {
-  turn = scans[0].circumference
+  circumference = scans[0].circumference
   jobs = plan_of(scans, request).jobs
   for job in jobs {
     expect job.box.along.size() <= request.reach.length and job.box.width <= request.reach.width
-    Scan { lines, samples, .. } = carried_out(job, turn)
+    Scan { lines, samples, .. } = carried_out(job, circumference)
     expect lines.count * lines.spacing <= request.reach.length
       and samples.count * samples.spacing <= request.reach.width
   }
 
-  afterward = Wall(scans + jobs.map(job => carried_out(job, turn)))
+  afterward = Wall(scans + jobs.map(job => carried_out(job, circumference)))
   for due in plan_model.verdicts(Wall(scans), 500, request).due {
-    expect jobs.count(job => plan_model.holds(job.box, due.square, turn)) == 1
+    expect jobs.count(job => plan_model.holds(job.box, due.square, circumference)) == 1
     expect afterward.thickness(due.square) is not none and afterward.lost(due.square) is none
   }
 }
@@ -126,7 +126,7 @@ test "a pad changes only the jobs' rectangles, and takes no metal out of one" (
   pad: SmallPad,
 ) {
   scans = pitted(wall_seed)
-  (request, turn) = (padded_request(scans, seed, pad), scans[0].circumference)
+  (request, circumference) = (padded_request(scans, seed, pad), scans[0].circumference)
   (padded, tight) = (plan_of(scans, request), plan_of(scans, Request { ..request, pad: 0 }))
   expect padded.scope == tight.scope and padded.tally == tight.tally
   expect padded.jobs.map(job => (job.due, job.spacing, job.patches))
@@ -135,7 +135,7 @@ test "a pad changes only the jobs' rectangles, and takes no metal out of one" (
     box = job.box
     for along in box.along.from..box.along.to {
       for around in box.around_from..box.around_from + box.width {
-        expect plan_model.holds(padded.jobs[at].box, Square { along, around }, turn)
+        expect plan_model.holds(padded.jobs[at].box, Square { along, around }, circumference)
       }
     }
   }

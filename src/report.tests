@@ -208,9 +208,9 @@ test "a plan reads as the model's does, at any scale and distance from the datum
   modeled = plan_model.draft_for(survey.scans(), 500, small)
   for zoom in [Zoom {}, Zoom { along: factor, around: factor, shift }] {
     (scans, request) = (zoom.scans(survey.scans()), zoomed(small, zoom))
-    turn = scans[0].circumference
+    circumference = scans[0].circumference
     made = planner.make(Mosaic(scans), 5.00, scans.map(source => source.spacing()), request)
-    expect plan_text(made, turn).lines().map(line => columns(line))
-      == expected_plan(modeled, request, zoom, turn)
+    expect plan_text(made, circumference).lines().map(line => columns(line))
+      == expected_plan(modeled, request, zoom, circumference)
   }
 }

@@ -169,11 +169,11 @@ pub spec fn Scan.passes(self, travel: Travel, step: Int, along: Int, around: Int
 }
 
 // A position is as far past the start of an arc, or before its end, on every turn around the pipe.
-proof fn wrapping(start: Int, width: Int, turn: Int, position: Int) {
-  require 0 < width <= turn, 0 <= position < turn
+proof fn wrapping(start: Int, width: Int, circumference: Int, position: Int) {
+  require 0 < width <= circumference, 0 <= position < circumference
 
-  spec from = start.floor_mod(turn)
-  spec is_inside = from <= position < from + width or position < from + width - turn
-  claim is_inside == ((position - start).floor_mod(turn) < width)
-  claim is_inside == ((start + width - 1 - position).floor_mod(turn) < width)
+  spec from = start.floor_mod(circumference)
+  spec is_inside = from <= position < from + width or position < from + width - circumference
+  claim is_inside == ((position - start).floor_mod(circumference) < width)
+  claim is_inside == ((start + width - 1 - position).floor_mod(circumference) < width)
 }
