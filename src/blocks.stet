@@ -1,5 +1,7 @@
 // Shares out the due metal among blocks the size of the scanner's reach.
+import ./coverage { is_within }
 import ./due { Band, in_bands, in_pieces }
+import ./fineness { finer, is_fine_enough }
 import ./region { Region }
 import ./request { Positive, Reach }
 import ./scan { Length, Spacing, Span }
@@ -29,13 +31,13 @@ pub fn shares(
   proved require scope.fits(circumference)
   claim if succeeds {
     result.size <= 10_000 and every share in result {
-      is_within(share.box, reach) and is_rectangle(share.box, circumference)
+      is_within(share.box, reach) and share.box.is_rectangle(circumference)
     }
   }
 
   claim if succeeds {
     every i in 0..result.size {
-      every j in 0..i { are_apart(result[i].box, result[j].box, circumference) }
+      every j in 0..i { result[i].box.is_apart_from(result[j].box, circumference) }
     }
   }
 
@@ -46,7 +48,7 @@ pub fn shares(
           if in_bands(bands, along, around, lost_by) {
             any share in result {
               share.box.has(along, around, circumference)
-                and is_as_fine(share.lost_by, lost_by, spacings)
+                and is_fine_enough(share.lost_by, lost_by, spacings)
             }
           }
         }
@@ -87,11 +89,11 @@ fn result_of(
 ) -> List<Share> {
   proved require scope.fits(circumference), are_sound(works, reach, circumference)
   claim result.size <= 10_000 and every share in result {
-    is_within(share.box, reach) and is_rectangle(share.box, circumference)
+    is_within(share.box, reach) and share.box.is_rectangle(circumference)
   }
 
   claim every i in 0..result.size {
-    every j in 0..i { are_apart(result[i].box, result[j].box, circumference) }
+    every j in 0..i { result[i].box.is_apart_from(result[j].box, circumference) }
   }
 
   claim every along: Int {
@@ -106,7 +108,7 @@ fn result_of(
         ) {
           any share in result {
             share.box.has(along, around, circumference)
-              and is_as_fine(share.lost_by, lost_by, spacings)
+              and is_fine_enough(share.lost_by, lost_by, spacings)
           }
         }
       }
@@ -296,47 +298,6 @@ fn joined(a: Work, b: Work, spacings: [Spacing]) -> Work {
 
 fn hull(a: Span, b: Span) -> Span { Span { from: min(a.from, b.from), to: max(a.to, b.to) } }
 
-// The scan with the smaller readings, or on a tie the one that was named first.
-pub fn finer(a: u32?, b: u32?, spacings: [Spacing]) -> u32? {
-  claim is_as_fine(result, a, spacings) and is_as_fine(result, b, spacings)
-
-  (some(one), some(other)) = (a, b) else {
-    return if a is none { b } else { a }
-  }
-
-  if (spacings[one].size(), one) <= (spacings[other].size(), other) { one } else { other }
-}
-
-pub spec fn is_within(box: Region, reach: Reach) -> Bool {
-  box.along.to - box.along.from <= reach.length and box.width <= reach.width
-}
-
-// It isn't empty, and goes at most once around.
-pub spec fn is_rectangle(box: Region, circumference: Int) -> Bool {
-  box.along.from < box.along.to
-    and 0 <= box.around_from < circumference
-    and 0 < box.width <= circumference
-}
-
-pub spec fn are_apart(a: Region, b: Region, circumference: Int) -> Bool {
-  every along: Int {
-    every around: Int {
-      not (a.has(along, around, circumference) and b.has(along, around, circumference))
-    }
-  }
-}
-
-// If there's a scan to match, this one's readings are no larger.
-pub spec fn is_as_fine(scan: u32?, to_match: u32?, spacings: [Spacing]) -> Bool {
-  if to_match is some(other) {
-    scan is some(one) and size_of(one, spacings) <= size_of(other, spacings)
-  }
-}
-
-pub spec fn size_of(scan: u32, spacings: [Spacing]) -> Int {
-  if scan < spacings.size { spacings[scan].along * spacings[scan].around } else { 0 }
-}
-
 spec fn past_corner(scope: Region, around: Int, circumference: Int) -> Int {
   if around < scope.around_from {
     around + circumference - scope.around_from
@@ -368,7 +329,7 @@ spec fn covers(
   spacings: [Spacing],
 ) -> Bool {
   any _, work in works {
-    work.has(x, y) and is_as_fine(work.lost_by, lost_by, spacings)
+    work.has(x, y) and is_fine_enough(work.lost_by, lost_by, spacings)
   }
 }
 
@@ -379,6 +340,6 @@ spec fn extends(works: Map<Block, Work>, earlier: Map<Block, Work>, spacings: [S
       and was.along.to <= work.along.to
       and work.around.from <= was.around.from
       and was.around.to <= work.around.to
-      and is_as_fine(work.lost_by, was.lost_by, spacings)
+      and is_fine_enough(work.lost_by, was.lost_by, spacings)
   }
 }

@@ -1,5 +1,4 @@
 // Fits a job to the scanner, which takes only whole readings.
-import ./blocks { is_within }
 import ./region { Region }
 import ./request { Positive, Reach }
 import ./scan { Length, Spacing }
@@ -46,6 +45,11 @@ pub fn usable(reach: Reach, spacing: Spacing) -> Reach {
     length: reach.length / spacing.along * spacing.along,
     width: reach.width / spacing.around * spacing.around,
   }
+}
+
+// The box is no longer or wider than the reach.
+pub spec fn is_within(box: Region, reach: Reach) -> Bool {
+  box.along.to - box.along.from <= reach.length and box.width <= reach.width
 }
 
 // Whole readings at this spacing cover the box without exceeding the reach.

@@ -1,5 +1,5 @@
 // Grows a job, so that a scanner that's set down a little off its mark still covers the due metal.
-import ./blocks { is_rectangle, is_within }
+import ./coverage { is_within }
 import ./due { Band, are_in_order, has_square }
 import ./region { Region }
 import ./request { Reach }
@@ -17,7 +17,7 @@ pub fn padded(
   bands: [Band],
   circumference: Length,
 ) -> Region {
-  proved require are_in_order(bands), is_rectangle(job, circumference), is_within(job, reach)
+  proved require are_in_order(bands), job.is_rectangle(circumference), is_within(job, reach)
   claim is_within(result, reach)
   claim if pad == 0 { result == job }
   claim adds_nothing_due(result, job, bands, circumference)

@@ -1,8 +1,9 @@
 // Plans the next shift's scans.
-import ./blocks { Share, are_apart, is_as_fine, is_rectangle, is_within, size_of }
-import ./coverage { can_be_scanned }
+import ./blocks { Share }
+import ./coverage { can_be_scanned, is_within }
 import ./due { Band, Tally, are_in_order }
 import ./findings { Limit, Patch, Rescans }
+import ./fineness { finer, is_fine_enough, size_of }
 import ./grid { Place }
 import ./mosaic { Mosaic }
 import ./padding
@@ -35,7 +36,7 @@ pub fn make(map: Mosaic, limit: Limit, spacings: [Spacing], request: Request) ->
   claim if succeeds and request.pad == 0 {
     every i in 0..result.jobs.size {
       every j in 0..i {
-        are_apart(result.jobs[i].box, result.jobs[j].box, map.grid.circumference)
+        result.jobs[i].box.is_apart_from(result.jobs[j].box, map.grid.circumference)
       }
     }
   }
@@ -157,7 +158,7 @@ pub fn make(map: Mosaic, limit: Limit, spacings: [Spacing], request: Request) ->
 fn with_pads(jobs: [Job], bands: [Band], request: Request, circumference: Length) -> List<Job> {
   proved require are_in_order(bands)
   proved require every job in jobs {
-    is_rectangle(job.box, circumference) and can_be_scanned(job.box, job.spacing, request.reach)
+    job.box.is_rectangle(circumference) and can_be_scanned(job.box, job.spacing, request.reach)
   }
 
   claim result.size == jobs.size and every at, job in jobs {
@@ -325,9 +326,9 @@ fn spacing_for(lost_by: u32?, near: [Size], patches: [Patch], spacings: [Spacing
 
   var finest = lost_by
   for number in near {
-    invariant is_as_fine(finest, lost_by, spacings)
+    invariant is_fine_enough(finest, lost_by, spacings)
 
-    for scan in patches[number].scans { finest = blocks.finer(finest, scan, spacings) }
+    for scan in patches[number].scans { finest = finer(finest, scan, spacings) }
   }
 
   if finest is some(scan) { return spacings[scan] }

@@ -35,8 +35,14 @@ pub fn Region.area_in(self, along: Span, around: Span, circumference: Length) ->
   @along.common(along).size() * @arc(circumference).spans().sum(span => span.common(around).size())
 }
 
+// It has some width, and goes at most once around.
 pub spec fn Region.fits(self, circumference: Int) -> Bool {
   0 <= @around_from < circumference and 0 < @width <= circumference
+}
+
+// It also has some length.
+pub spec fn Region.is_rectangle(self, circumference: Int) -> Bool {
+  @fits(circumference) and @along.from < @along.to
 }
 
 // Whether it holds the square millimeter whose lower corner is at (along, around).
@@ -48,6 +54,15 @@ pub spec fn Region.passes(self, around: Int, circumference: Int) -> Bool {
   0 <= around < circumference
     and (@around_from <= around < @around_from + @width
       or around < @around_from + @width - circumference)
+}
+
+// No square is in both.
+pub spec fn Region.is_apart_from(self, other: Region, circumference: Int) -> Bool {
+  every along: Int {
+    every around: Int {
+      not (@has(along, around, circumference) and other.has(along, around, circumference))
+    }
+  }
 }
 
 // The square is within the margin of the region, going either way around the pipe.
