@@ -54,6 +54,8 @@ pub spec fn is_within(box: Region, reach: Reach) -> Bool {
 
 // Whole readings at this spacing cover the box without exceeding the reach.
 pub spec fn can_be_scanned(box: Region, spacing: Spacing, reach: Reach) -> Bool {
+  claim if result { is_within(box, reach) }
+
   covered(box.along.to - box.along.from, spacing.along) <= reach.length
     and covered(box.width, spacing.around) <= reach.width
 }
