@@ -2,7 +2,7 @@
 import ./findings { Limit, Rescans }
 import ./grid { Axis, Place }
 import ./groups { Mask }
-import ./mosaic { Entry, Mosaic }
+import ./mosaic { Entry, Mosaic, state_of }
 import ./region { Region }
 import ./scan { Length, Span }
 
@@ -209,7 +209,7 @@ fn due_in_ring(
       }
     }
 
-    if is_confirmed(cell) { continue }
+    if state_of(cell) == :confirmed { continue }
     place = Place { row, column }
     due = if tolerable.has(place) { near } else { wanted }
     add_overlaps(edit pieces, map.grid.arc(place), due, cell?.finest.scan)
@@ -217,8 +217,6 @@ fn due_in_ring(
 
   pieces
 }
-
-fn is_confirmed(cell: Entry?) -> Bool { cell?.finest.is_lost == false }
 
 fn add_overlaps(edit pieces: List<Piece>, cell: Span, due: [Span], lost_by: u32?) {
   proved require are_apart(due), cell.from < cell.to
@@ -313,7 +311,7 @@ pub fn tally(map: Mosaic, scope: Region, bands: [Band]) -> Tally {
   var confirmed = 0
   for row, cells in map.cells {
     for column, cell in cells {
-      if is_confirmed(cell) {
+      if state_of(cell) == :confirmed {
         confirmed += scope.area_in(
           map.grid.along.span(row),
           map.grid.rings[row].span(column),
@@ -342,7 +340,7 @@ pub spec fn is_due(
 ) -> Bool {
   (circumference, entry) = (map.grid.circumference, map.entry_at(along, around))
   is_tolerable = map.grid.place_at(along, around) is some(place) and tolerable.has(place)
-  entry?.finest.is_lost != false
+  is_blank_or_lost(entry)
     and entry?.finest.scan == lost_by
     and ((any zone in zones { zone.has(along, around, circumference) })
       or (scope.has(along, around, circumference) and not is_tolerable))
@@ -361,9 +359,13 @@ spec fn is_due_in(
     and map.grid.rings[place.row].edges[place.column]
       <= around
       < map.grid.rings[place.row].edges[place.column + 1]
-    and map.cells[place.row][place.column]?.finest.is_lost != false
+    and is_blank_or_lost(map.cells[place.row][place.column])
     and map.cells[place.row][place.column]?.finest.scan == lost_by
     and if tolerable.has(place) { in_spans(near, around) } else { in_spans(wanted, around) }
+}
+
+spec fn is_blank_or_lost(cell: Entry?) -> Bool {
+  cell is none or (cell is some(entry) and entry.finest.is_lost)
 }
 
 pub spec fn in_bands(bands: [Band], along: Int, around: Int, lost_by: u32?) -> Bool {

@@ -2,7 +2,7 @@
 import ./extent { Extent }
 import ./grid { Place }
 import ./groups { Mask, is_one_piece, is_whole }
-import ./mosaic { Entry, Mosaic }
+import ./mosaic { Entry, Mosaic, state_of }
 import ./scan { Millimeters, Thickness, millimeters }
 
 // A wall is thin if it's below this.
@@ -98,7 +98,7 @@ fn borders_the_unknown(map: Mosaic, place: Place) -> Bool {
 
   if place.row == 0 or place.row == map.cells.size - 1 { return true }  // The map ends here.
   map.grid.surroundings(place)
-    .any(other => map.cells[other.row][other.column]?.finest.is_lost != false)
+    .any(other => state_of(map.cells[other.row][other.column]) != :confirmed)
 }
 
 // An area that needs another scan. `scans` are the sources of its cells' smallest lost readings.
@@ -151,8 +151,8 @@ pub fn rescans(map: Mosaic) -> Rescans {
   }
 
   Rescans {
-    lost_contact: gaps(map, cells_where(map, cell => cell?.finest.is_lost == true)),
-    not_scanned: gaps(map, cells_where(map, cell => cell is none)),
+    lost_contact: gaps(map, cells_where(map, cell => state_of(cell) == :lost_contact)),
+    not_scanned: gaps(map, cells_where(map, cell => state_of(cell) == :blank)),
   }
 }
 
@@ -235,7 +235,7 @@ pub spec fn is_confirmed(map: Mosaic, place: Place) -> Bool {
 
 // The cell has lost contact that nothing has cleared, with or without a valid reading.
 pub spec fn is_lost(map: Mosaic, place: Place) -> Bool {
-  is_on(map, place) and map.cells[place.row][place.column]?.finest.is_lost == true
+  is_on(map, place) and map.cells[place.row][place.column] is some(entry) and entry.finest.is_lost
 }
 
 pub spec fn is_blank(map: Mosaic, place: Place) -> Bool {

@@ -19,6 +19,15 @@ pub type Mosaic { pub readonly grid: Grid, pub readonly cells: List<List<Entry?>
   claim @cells.size == @grid.rings.size
   claim every row in 0..@cells.size { @cells[row].size == @grid.rings[row].edges.size - 1 }
 
+// Only a confirmed cell needs no other scan. One with lost contact may also have a valid reading,
+// which is too coarse to clear it.
+pub type CellState = blank | lost_contact | confirmed
+
+pub fn state_of(cell: Entry?) -> CellState {
+  entry = cell else return :blank
+  if entry.finest.is_lost { :lost_contact } else { :confirmed }
+}
+
 // Of two that have one size, a valid reading counts as finer than a lost one.
 fn Finest.is_finer_than(self, other: Finest) -> Bool {
   (@size, @is_lost) < (other.size, other.is_lost)
@@ -53,7 +62,7 @@ pub fn Mosaic.new(scans: [Scan]) -> Mosaic {
   claim every row in 0..result.cells.size {
     every column, cell in result.cells[row] {
       (along, around) = (result.grid.along.edges[row], result.grid.rings[row].edges[column])
-      (cell?.finest.is_lost == true)
+      (cell is some(entry) and entry.finest.is_lost)
         == any source in scans { is_uncleared(source, scans, along, around) }
     }
   }

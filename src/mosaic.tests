@@ -28,6 +28,12 @@ test "a finer scan clears only the lost contact that it covers" {
   expect drawing([drawn(["x"]), drawn(["9"], spacing: 5)]) == ["9x.", "x."]
 }
 
+test "a cell is confirmed only by a valid reading that's as fine as any lost one there" {
+  scans = [drawn(["9x"], spacing: 20), drawn(["x9"])]
+  expect Mosaic(scans).cells[0].map(cell => state_of(cell))
+    == [:lost_contact, :confirmed, :lost_contact, :blank]
+}
+
 test "a scan that goes more than once around overlaps itself" {
   expect drawing([drawn(["38999x52"])]) == ["32999x"]
 }
