@@ -74,14 +74,14 @@ pub fn find(map: Mosaic, scope: Region, zones: [Region], tolerable: Mask) -> Lis
       no_band_is_split(map, scope, zones, present, tolerable, axis, at, position, around, lost_by)
     }
 
-    if not pieces.is_empty() { add_band(edit bands, Band { along, pieces }) }
+    if not pieces.is_empty() { append_band(edit bands, Band { along, pieces }) }
   }
 
   bands
 }
 
 // The ends of many zones can cut one ring into many bands, so neighbors that are alike are joined.
-fn add_band(edit bands: List<Band>, take band: Band) {
+fn append_band(edit bands: List<Band>, take band: Band) {
   proved require are_in_order(bands), run_clockwise(band.pieces)
   proved require every earlier in bands { earlier.along.to <= band.along.from }
   claim are_in_order(bands) and every other in bands { other.along.to <= (old band).along.to }
@@ -153,9 +153,9 @@ fn arcs_of(zones: [Region], circumference: Length) -> List<Span> {
   zones.flat_map(zone => zone.arc(circumference).spans())
 }
 
-// The same positions, as spans that are in order and apart.
+// The same positions, as spans that are in order and have gaps between them.
 fn union(spans: [Span]) -> List<Span> {
-  claim are_apart(result)
+  claim have_gaps_between(result)
   claim every position: Int { in_spans(result, position) == in_spans(spans, position) }
 
   sorted = spans.sorted_by(span => span.from)
@@ -189,7 +189,7 @@ fn due_in_ring(
   near: [Span],
   wanted: [Span],
 ) -> List<Piece> {
-  proved require row < map.cells.size, are_apart(near), are_apart(wanted)
+  proved require row < map.cells.size, have_gaps_between(near), have_gaps_between(wanted)
   claim run_clockwise(result)
   claim every around: Int {
     every lost_by: u32? {
@@ -212,14 +212,14 @@ fn due_in_ring(
     if state_of(cell) == :confirmed { continue }
     place = Place { row, column }
     due = if tolerable.has(place) { near } else { wanted }
-    add_overlaps(edit pieces, map.grid.arc(place), due, cell?.finest.scan)
+    append_overlaps(edit pieces, map.grid.arc(place), due, cell?.finest.scan)
   }
 
   pieces
 }
 
-fn add_overlaps(edit pieces: List<Piece>, cell: Span, due: [Span], lost_by: u32?) {
-  proved require are_apart(due), cell.from < cell.to
+fn append_overlaps(edit pieces: List<Piece>, cell: Span, due: [Span], lost_by: u32?) {
+  proved require have_gaps_between(due), cell.from < cell.to
   proved require run_clockwise(pieces), end_by(pieces, cell.from)
   claim run_clockwise(pieces) and end_by(pieces, cell.to)
   claim every around: Int {
@@ -235,12 +235,12 @@ fn add_overlaps(edit pieces: List<Piece>, cell: Span, due: [Span], lost_by: u32?
     invariant run_clockwise(pieces) and end_by(pieces, cell.to)
 
     if due[at].from >= cell.to { break }
-    add_piece(edit pieces, Piece { around: due[at].common(cell), lost_by })
+    append_piece(edit pieces, Piece { around: due[at].common(cell), lost_by })
   }
 }
 
 // Neighbors share a piece, or a wall that's all lost would need one for every cell.
-fn add_piece(edit pieces: List<Piece>, piece: Piece) {
+fn append_piece(edit pieces: List<Piece>, piece: Piece) {
   proved require run_clockwise(pieces),
     end_by(pieces, piece.around.from),
     piece.around.from < piece.around.to
@@ -409,7 +409,8 @@ spec fn in_spans(spans: [Span], position: Int) -> Bool {
   any span in spans { span.from <= position < span.to }
 }
 
-spec fn are_apart(spans: [Span]) -> Bool {
+// The spans are in order, and none is empty or meets another.
+spec fn have_gaps_between(spans: [Span]) -> Bool {
   every i in 0..spans.size {
     spans[i].from < spans[i].to and every j in 0..i { spans[j].to < spans[i].from }
   }

@@ -56,7 +56,7 @@ pub fn Mosaic.new(scans: [Scan]) -> Mosaic {
   // Each cell's readings were taken there. No valid one taken there is thinner than the one that's
   // shown, and none is finer than the finest.
   claim result.has_true_sources(scans)
-  claim every at in 0..scans.size { result.accounts_for_lines(scans[at], scans[at].lines.count) }
+  claim every at in 0..scans.size { result.accounts_for_scan(scans[at]) }
 
   // Lost contact stays until a valid reading at least as fine covers it, and no longer.
   claim every row in 0..result.cells.size {
@@ -71,9 +71,7 @@ pub fn Mosaic.new(scans: [Scan]) -> Mosaic {
   cells: List<List<Entry?>> = grid.rings.map(ring => List.filled(ring.cell_count(), none))
   var mosaic = Mosaic { grid, cells }
   for at in 0..scans.size {
-    invariant every done in 0..at {
-      mosaic.accounts_for_lines(scans[done], scans[done].lines.count)
-    }
+    invariant every done in 0..at { mosaic.accounts_for_scan(scans[done]) }
 
     mosaic.add_scan(scans, at)
   }
@@ -86,7 +84,7 @@ fn Mosaic.add_scan(edit self, scans: [Scan], at: Size) {
   proved require @grid.circumference == scans[at].circumference
   proved require @has_true_sources(scans)
   claim @has_true_sources(scans) and @refines(old self)
-  claim @accounts_for_lines(scans[at], scans[at].lines.count)
+  claim @accounts_for_scan(scans[at])
 
   // Cells are stored ring by ring, and any other order is several times slower on a long scan.
   // Readings overlap only within a ring, where they're still added in the file's order.
@@ -259,8 +257,9 @@ spec fn Mosaic.accounts_for_steps(self, from: Scan, along: Int, around: Int) -> 
   }
 }
 
-pub spec fn Mosaic.accounts_for_lines(self, from: Scan, count: Int) -> Bool {
-  every line in 0..count {
+// The same, for all of a scan's readings.
+pub spec fn Mosaic.accounts_for_scan(self, from: Scan) -> Bool {
+  every line in 0..from.lines.count {
     every sample in 0..from.samples.count { @accounts_for(from, line, sample) }
   }
 }
