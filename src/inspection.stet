@@ -16,9 +16,10 @@ pub type Inspection {
   claim @rescans.are_on(@map)
   claim every patch in @patches { patch.extent.box.width > 0 }
 
-  // No cell is in two areas of lost contact.
+  // Each cell with lost contact is in one such area, and no other cell is in any.
   claim every place: Place {
-    @rescans.lost_contact.count(gap => gap.cells.has(place)) <= 1
+    @rescans.lost_contact.count(gap => gap.cells.has(place))
+      == if findings.is_lost(@map, place) { 1 } else { 0 }
   }
 
 pub fn Inspection.new(map: Mosaic, limit: Limit) -> Inspection {
@@ -42,30 +43,30 @@ pub fn Inspection.due_metal(self, request: Request) -> List<Band> {
     }
   }
 
-  zones = @zones(request.margin)
+  zones = zones_of(@patches, request.margin, @map.grid.circumference)
   tolerable = due.tolerable_cells(@map, @rescans, @limit, request.tolerance)
   due.find(@map, request.scope, zones, tolerable)
 }
 
-fn Inspection.zones(self, margin: Positive) -> List<Region> {
-  spec circumference = @map.grid.circumference
+fn zones_of(patches: [Patch], margin: Positive, circumference: Length) -> List<Region> {
+  proved require every patch in patches { patch.extent.box.width > 0 }
   claim every zone in result { zone.fits(circumference) }
   claim every along: Int {
     every around: Int {
       (any zone in result { zone.has(along, around, circumference) })
-        == @is_near_an_open_patch(margin, along, around)
+        == is_near_an_open_patch(patches, margin, along, around, circumference)
     }
   }
 
   var zones = List<Region>()
-  for patch in @patches {
-    if zone_of(patch, margin, @map.grid.circumference) is some(zone) { zones.push(zone) }
+  for patch in patches {
+    if zone_of(patch, margin, circumference) is some(zone) { zones.push(zone) }
   }
 
   zones
 }
 
-// The places near a patch, if it's open.
+// A patch's zone is the places near it. A closed patch has none.
 pub fn zone_of(patch: Patch, margin: Positive, circumference: Length) -> Region? {
   proved require patch.extent.box.width > 0
 
@@ -80,7 +81,7 @@ pub spec fn Inspection.is_due(self, request: Request, along: Int, around: Int) -
     }
 
   not @is_valid_at(along, around)
-    and (@is_near_an_open_patch(request.margin, along, around)
+    and (@is_in_a_zone(request, along, around)
       or (@is_in_scope(request, along, around) and not is_tolerable))
 }
 
@@ -88,7 +89,7 @@ pub spec fn Inspection.is_due(self, request: Request, along: Int, around: Int) -
 // be larger.
 pub spec fn Inspection.is_unknown(self, request: Request, along: Int, around: Int) -> Bool {
   (@is_in_scope(request, along, around) and @map.entry_at(along, around) is none)
-    or (not @is_valid_at(along, around) and @is_near_an_open_patch(request.margin, along, around))
+    or (not @is_valid_at(along, around) and @is_in_a_zone(request, along, around))
 }
 
 // The square is in the scope, and in an area of lost contact that holds or touches a worn wall.
@@ -109,9 +110,18 @@ spec fn Inspection.is_valid_at(self, along: Int, around: Int) -> Bool {
   @map.grid.place_at(along, around) is some(place) and findings.is_confirmed(@map, place)
 }
 
-spec fn Inspection.is_near_an_open_patch(self, margin: Int, along: Int, around: Int) -> Bool {
-  circumference = @map.grid.circumference
-  0 <= around < circumference and any patch in @patches {
+spec fn Inspection.is_in_a_zone(self, request: Request, along: Int, around: Int) -> Bool {
+  is_near_an_open_patch(@patches, request.margin, along, around, @map.grid.circumference)
+}
+
+spec fn is_near_an_open_patch(
+  patches: [Patch],
+  margin: Int,
+  along: Int,
+  around: Int,
+  circumference: Length,
+) -> Bool {
+  0 <= around < circumference and any patch in patches {
     patch.may_be_larger and patch.extent.box.is_near(margin, along, around, circumference)
   }
 }
