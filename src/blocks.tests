@@ -1,9 +1,7 @@
 import ./due { Piece }
-import ./helpers { Survey, drawn_request }
+import ./helpers { Survey, drawn_request, span }
 import ./model { Wall }
 import ./plan_model
-
-fn span(from: Int, to: Int) -> Span { Span { from, to } }
 
 fn band(along: Span, arcs: [Span], lost_by: u32? = none) -> Band {
   Band { along, pieces: arcs.map(around => Piece { around, lost_by }) }

@@ -1,10 +1,8 @@
 import ./findings
-import ./helpers { Survey, drawn, drawn_request, pitted }
+import ./helpers { Survey, drawn, drawn_request, pitted, span }
 import ./model { Square, Wall }
 import ./plan_model
 import ./scan { Scan }
-
-fn span(from: Int, to: Int) -> Span { Span { from, to } }
 
 fn due_on(map: Mosaic, scope: Region, margin: Int, tolerance: Int) -> List<Band> {
   zones = findings.patches(map, 5.00)

@@ -5,6 +5,8 @@ import ./region { Region }
 import ./request { Reach, Request }
 import ./scan { Count, Direction, Length, Loss, Reading, Scan, Span, Travel }
 
+pub fn span(from: Int, to: Int) -> Span { Span { from, to } }
+
 pub fn travel(direction: Direction, spacing: Length, count: Count) -> Travel {
   Travel { direction, spacing, count }
 }

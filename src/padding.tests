@@ -1,6 +1,5 @@
 import ./due { Piece }
-
-fn span(from: Int, to: Int) -> Span { Span { from, to } }
+import ./helpers { span }
 
 fn due_metal(along: Span, around: Span) -> Band {
   Band { along, pieces: [Piece { around, lost_by: none }] }

@@ -1,6 +1,4 @@
-import ./helpers { drawn, travel }
-
-fn span(from: Int, to: Int) -> Span { Span { from, to } }
+import ./helpers { drawn, span, travel }
 
 // Three lines of two samples, from 100 along and 20 around a pipe of 60.
 fn heading(samples: Direction, lines: Direction) -> Scan {
