@@ -3,7 +3,7 @@ test "a spacing is kept if whole readings fit, and is otherwise the largest at w
   expect largest_that_fits(6, 397, 400) == 5 and largest_that_fits(10, 23, 25) == 8
 }
 
-test "one that's larger than the reach comes down to it" {
+test "a spacing that's larger than the reach comes down to the reach" {
   expect largest_that_fits(30, 15, 20) == 20
 }
 

@@ -67,10 +67,10 @@ fn expect_the_models(scans: [Scan], seed: u64) {
   expect tally(map, request.scope, bands) == expected.tally
 }
 
-test "what's due matches the model" (survey: Survey, seed: u64) {
+test "the due metal matches the model's" (survey: Survey, seed: u64) {
   expect_the_models(survey.scans(), seed)
 }
 
-test "it does on a pitted wall too" (wall_seed: u64, seed: u64) {
+test "the due metal of a pitted wall matches the model's" (wall_seed: u64, seed: u64) {
   expect_the_models(pitted(wall_seed), seed)
 }

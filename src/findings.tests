@@ -57,7 +57,7 @@ test "lost contact across the top is one area, apart from what wasn't scanned" {
     == [Extent { box: Region { along: ring, around_from: 20, width: 20 }, area: 200 }]
 }
 
-test "a rescan clears an area" {
+test "a rescan clears an area of lost contact" {
   expect rescans(Mosaic([drawn(["99xx99"]), drawn(["99"], around: 20)]))
     == Rescans { lost_contact: [], not_scanned: [] }
 }
@@ -72,7 +72,7 @@ test "an unconfirmed place is one area with the lost contact that it touches" {
   expect found.lost_contact.map(gap => (gap.extent.area, gap.scans)) == [(200, [1])]
 }
 
-test "a millimeter between two scans needs another" {
+test "a millimeter between two scans is listed as not scanned" {
   found = rescans(Mosaic([drawn(["999999"]), drawn(["999999"], along: 11)]))
   expect found.not_scanned.map(gap => gap.extent) == [
     Extent {

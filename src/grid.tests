@@ -1,6 +1,6 @@
 import ./helpers { drawn }
 
-test "there's a line at the top, and at each reading's edge in the rings that its scan reaches" {
+test "a grid has a line at the top, and at each reading's edge in the rings its scan reaches" {
   grid = Grid([drawn(["99", "99"], around: 55), drawn(["99"], along: -3, spacing: 4)], 60)
   expect grid.along.edges == [-3, 0, 1, 10, 20]
   expect grid.rings.map(ring => ring.edges)
@@ -12,7 +12,7 @@ test "the gap between distant scans is a single row" {
   expect grid.along.cell_count() == 3
 }
 
-test "finds the cells in a span" {
+test "an axis finds the cells that begin in a span" {
   axis = Axis([20, 0, 5, 10, 5])
   expect axis.cells_in(Span { from: 5, to: 20 }) == Span { from: 1, to: 3 }
   expect axis.cells_in(Span { from: 0, to: 0 }) == Span { from: 0, to: 0 }

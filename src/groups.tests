@@ -28,7 +28,7 @@ test "the pipe's two ends don't touch" {
   expect labeled(["#..", "...", "#.."]) == ["a..", "...", "b.."]
 }
 
-test "very narrow grids" {
+test "cells are grouped on a grid that's only one or two columns around" {
   expect labeled(["#", "#", ".", "#"]) == ["a", "a", ".", "b"]
   expect labeled(["#.", ".#"]) == ["a.", ".a"]
 }

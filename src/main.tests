@@ -236,7 +236,8 @@ test "a file is replaced only if it's empty or its first line is the header" (
   expect_replaced_only_if_a_map(concat([line, if has_line_break { "\n" } else { "" }, after]))
 }
 
-test "that holds however the first line begins and ends" with scenarios {
+test "the header counts only as a file's whole first line, however that begins and ends"
+    with scenarios {
   (start, ending) =
     (each("", "\u{feff}", "\n"), each("", "\n", "\r\n", "\r", "\r\r\n", " \n", ",\n"))
   expect_replaced_only_if_a_map("{start}{map_header}{ending}{each("", "0,30\n")}")
@@ -265,7 +266,7 @@ test "two runs at once leave one run's map" with scenarios {
   )
 }
 
-test "the limit has to be given, as a positive number with at most two decimals" with scenarios {
+test "the limit has to be given, as a positive whole number of hundredths" with scenarios {
   with_tool(() => {
     limit = each("", "--thin-below 0", "--thin-below -1", "--thin-below 4.995", "--thin-below x")
     outcome = run_command("{limit} --map map.csv left.pws")
@@ -790,7 +791,8 @@ test "a job's spacing is lowered until whole readings fit the reach" with scenar
   })
 }
 
-test "it's the largest that fits, which needn't divide the job or the reach" with scenarios {
+test "a lowered spacing is the largest that fits, and needn't divide the job or the reach"
+    with scenarios {
   with_tool(() => {
     write_file("sjø.pws", sound(120, (0, 0), (10, 30), (3, 4), [(0, 1314), (5, 512)]))
     expect with_plan("--plan 25x20 --scope -23:0,0:15", "sjø.pws") == """
@@ -853,7 +855,8 @@ test "lost contact that touches a nearly thin wall is due, even across the top" 
   })
 }
 
-test "only the part of it that's in the scope is due, wherever that wall is" with scenarios {
+test "lost contact by a nearly thin wall is due only in the scope, wherever that wall is"
+    with scenarios {
   with_tool(() => {
     write_file("wall.pws", encode(wall_with(2, 6, 810)))
     expect plan_lines("--plan 60x60 --margin 4 --tolerate 100 --scope 25:50", "wall.pws")[1..]
@@ -861,7 +864,7 @@ test "only the part of it that's in the scope is due, wherever that wall is" wit
   })
 }
 
-test "it's tolerated if that wall is 1 mm over the limit, or doesn't touch it" with scenarios {
+test "lost contact is tolerated unless it touches a wall under the limit plus 1 mm" with scenarios {
   with_tool(() => {
     write_file("wall.pws", encode(each(wall_with(2, 6, 900), wall_with(3, 3, 810))))
     expect tolerating(100, "wall.pws")[1..] == all_tolerated

@@ -126,11 +126,13 @@ fn expect_model(scans: [Scan], zoom: Zoom = Zoom {}) {
   expect seen == Set.of(wall.squares())
 }
 
-test "the file has each square millimeter once, as the model does" (survey: Survey) {
+test "the map file has each square millimeter once, as the model does" (survey: Survey) {
   expect_model(survey.scans())
 }
 
-test "so does that of a pitted wall, with more readings and thicknesses" (seed: u64) {
+test "the map file of a pitted wall has each square millimeter once, as the model does" (
+  seed: u64,
+) {
   expect_model(pitted(seed))
 }
 

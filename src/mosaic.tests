@@ -38,12 +38,12 @@ test "a scan that goes more than once around overlaps itself" {
   expect drawing([drawn(["38999x52"])]) == ["32999x"]
 }
 
-test "a tie goes to the scan that was named first" {
+test "of two equal readings, the map keeps that of the scan that was named first" {
   cell = Mosaic([drawn(["94"], around: 50), drawn(["4"])]).cells[0][0]
   expect cell?.source == Source { scan: 0, line: 0, sample: 1 }
 }
 
-test "within a scan it goes to the earlier reading, even if the samples run along the pipe" {
+test "of a scan's equal readings the map keeps the earlier, even if samples run along the pipe" {
   twice_around = Scan {
     ..drawn(["94", "44"]),
     samples: travel(:downstream, 10, 2),
@@ -54,7 +54,7 @@ test "within a scan it goes to the earlier reading, even if the samples run alon
     == [Source { scan: 0, line: 1, sample: 0 }, Source { scan: 0, line: 0, sample: 1 }]
 }
 
-test "every square millimeter matches the model" (survey: Survey) {
+test "every square millimeter of the map matches the model's" (survey: Survey) {
   mosaic = Mosaic(survey.scans())
   wall = Wall(survey.scans())
   var squares = 0

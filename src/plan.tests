@@ -40,7 +40,7 @@ test "the plan matches the model's" (survey: Survey, seed: u64) {
   expect plan_of(survey.scans(), request) == plan_model.plan_for(survey.scans(), 500, request)
 }
 
-test "the plan for a pitted wall does too" (wall_seed: u64, seed: u64) {
+test "the plan for a pitted wall matches the model's" (wall_seed: u64, seed: u64) {
   scans = pitted(wall_seed)
   request = drawn_request(seed, scans[0].circumference)
   expect plan_of(scans, request) == plan_model.plan_for(scans, 500, request)
@@ -48,7 +48,7 @@ test "the plan for a pitted wall does too" (wall_seed: u64, seed: u64) {
 
 type LimitInHundredths = Int where 1 <= it <= 1000
 
-test "so does one that tolerates all that it may, at any limit" (
+test "a plan that tolerates all that it may matches the model's, at any limit" (
   wall_seed: u64,
   seed: u64,
   limit: LimitInHundredths,
@@ -103,7 +103,11 @@ fn padded_request(scans: [Scan], seed: u64, pad: SmallPad) -> Request {
   Request { ..drawn_request(seed, scans[0].circumference), pad }
 }
 
-test "padded jobs do too, and no due place is in two" (survey: Survey, seed: u64, pad: SmallPad) {
+test "padded jobs fit the reach, confirm all that was due, and share no due place" (
+  survey: Survey,
+  seed: u64,
+  pad: SmallPad,
+) {
   expect_all_confirmed(survey.scans(), padded_request(survey.scans(), seed, pad))
 }
 
@@ -113,7 +117,11 @@ test "a padded plan matches the model's" (survey: Survey, seed: u64, pad: SmallP
 }
 
 // With nothing but a sliver in scope, the jobs are small and scattered, and have room to grow.
-test "so does one for the pits of a pitted wall" (wall_seed: u64, seed: u64, pad: SmallPad) {
+test "a padded plan for the pits of a pitted wall matches the model's" (
+  wall_seed: u64,
+  seed: u64,
+  pad: SmallPad,
+) {
   scans = pitted(wall_seed)
   asked = padded_request(scans, seed, pad)
   request = Request { ..asked, scope: Region { ..asked.scope, width: 1 }, margin: 1 }

@@ -126,7 +126,10 @@ test "the report has just the model's patches and areas" (survey: Survey) {
   expect printed(scans, 500) == expected(Wall(scans), 500, scans.size)
 }
 
-test "the report of a pitted wall does too, at any limit" (seed: u64, limit: LimitInHundredths) {
+test "the report of a pitted wall has just the model's patches and areas, at any limit" (
+  seed: u64,
+  limit: LimitInHundredths,
+) {
   scans = pitted(seed)
   expect printed(scans, limit) == expected(Wall(scans), limit, scans.size)
 }

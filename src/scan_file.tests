@@ -17,7 +17,7 @@ fn altered(at: Size, bytes: [u8]) -> List<u8> {
   with_checksum(concat([body[..at], bytes, body[at + bytes.size..]]))
 }
 
-test "reads every field" {
+test "every field of a scan file is read" {
   expect decode(with_checksum(body)) == Scan {
     circumference: 1018,
     origin_along: -20,
@@ -35,11 +35,11 @@ test "reads every field" {
   }
 }
 
-test "reads back what was written" (sketch: Sketch, circumference: Girth) {
+test "a scan reads back as it was written" (sketch: Sketch, circumference: Girth) {
   expect decode(encode(sketch.scan(circumference))) == sketch.scan(circumference)
 }
 
-test "says what's wrong with a file" {
+test "a damaged scan file is refused with the reason" {
   expect decode(altered(3, ['2'])) fails :not_a_scan
   expect decode(altered(4, [0, 0])) fails :no_circumference
   expect decode(altered(10, [0xfa, 0x03])) fails :origin_off_pipe
