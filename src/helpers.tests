@@ -3,7 +3,7 @@ import crc
 import random
 import ./region { Region }
 import ./request { Reach, Request }
-import ./scan { Count, Direction, Length, Loss, Reading, Scan, Span, Travel }
+import ./scan { Count, Direction, Length, Loss, Reading, Scan, Spacing, Span, Thickness, Travel }
 
 pub fn span(from: Int, to: Int) -> Span { Span { from, to } }
 
@@ -33,6 +33,44 @@ pub fn drawn(
     origin_around: around,
     samples: travel(:clockwise, spacing, lines[0].size),
     lines: travel(:downstream, spacing, lines.size),
+    readings,
+  }
+}
+
+// A reading that differs from the rest of its wall. Both numbers count from 1, as on the map.
+pub data Odd { line: Count, sample: Count, reading: Reading }
+
+pub fn valid_at(line: Count, sample: Count, thickness: Thickness) -> Odd {
+  Odd { line, sample, reading: :valid(thickness) }
+}
+
+pub fn lost_at(line: Count, sample: Count, loss: Loss = :no_echo) -> Odd {
+  Odd { line, sample, reading: :lost(loss) }
+}
+
+// Makes a scan whose readings are all `thickness`, except for some. As in `drawn`, each line runs
+// clockwise, and the lines go downstream.
+pub fn wall_scan(
+  lines: Count,
+  samples: Count,
+  along: i32 = 0,
+  around: u16 = 0,
+  spacing: Spacing = Spacing { along: 10, around: 10 },
+  circumference: Length = 60,
+  thickness: Thickness = 1280,
+  except: [Odd] = [],
+) -> Scan {
+  var readings = List.filled(lines * samples, Reading.valid(thickness))
+  for odd in except {
+    readings[(odd.line - 1) * samples + odd.sample - 1] = odd.reading
+  }
+
+  Scan {
+    circumference,
+    origin_along: along,
+    origin_around: around,
+    samples: travel(:clockwise, spacing.around, samples),
+    lines: travel(:downstream, spacing.along, lines),
     readings,
   }
 }

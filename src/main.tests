@@ -4,14 +4,37 @@ import server/scenarios {
   write_file,
 }
 import system
-import ./helpers { columns, drawn, encode, travel }
-import ./scan { Count, Length, Reading, Scan, Thickness }
+import ./helpers { Odd, columns, drawn, encode, lost_at, valid_at, wall_scan }
+import ./scan { Count, Length, Scan, Spacing, Thickness }
 
-// Runs a test's commands on a machine with two scans, which overlap just past the top of the pipe.
-fn with_tool(scene: fn()) {
-  left = encode(drawn(["9439", "99x9"], around: 30))
-  right = encode(drawn(["29", "x9"]))
-  scenarios.run(main, autostart: false, files: [("left.pws", left), ("right.pws", right)], scene)
+// Runs a test's commands on a machine that has these scans, each in a file of the given name.
+fn with_scans(scans: [(Str, Scan)], scene: fn()) {
+  contents = scans.map(((_, source)) => encode(source))
+  files = List.filled_by(scans.size, at => (scans[at].0, contents[at][..]))
+  scenarios.run(main, autostart: false, files: files, scene)
+}
+
+// The two scans overlap just past the top of the pipe.
+fn with_left_and_right(scene: fn()) {
+  (left, right) = (drawn(["9439", "99x9"], around: 30), drawn(["29", "x9"]))
+  with_scans([("left.pws", left), ("right.pws", right)], scene)
+}
+
+// A sound wall that's read all the way around, at 30 by 30 mm.
+fn screening(except: [Odd] = [], lines: Count = 3, thickness: Thickness = 1270) -> Scan {
+  spacing = Spacing { along: 30, around: 30 }
+  wall_scan(lines, samples: 2, spacing: spacing, thickness: thickness, except: except)
+}
+
+// A ring of pipe 30 mm long, read at 10 by 30 mm, with a closed patch in its middle.
+fn ring_with_a_pit() -> Scan {
+  wall_scan(
+    lines: 3,
+    samples: 4,
+    spacing: Spacing { along: 10, around: 30 },
+    circumference: 120,
+    except: [valid_at(1, 1, 1314), valid_at(2, 2, 512)],
+  )
 }
 
 fn refusal(exit_code: Int, message: Str) -> CommandResult {
@@ -19,7 +42,7 @@ fn refusal(exit_code: Int, message: Str) -> CommandResult {
 }
 
 test "writes the combined map, and prints the report" with scenarios {
-  with_tool(() => {
+  with_left_and_right(() => {
     expect run_command("--thin-below 5 --map map.csv left.pws right.pws") == CommandResult {
       stdout: """
         Joined 2 scans of a pipe 60 mm around, from 0 to 20 mm along.
@@ -58,7 +81,7 @@ test "writes the combined map, and prints the report" with scenarios {
 }
 
 test "one bad scan stops the run" with scenarios {
-  with_tool(() => {
+  with_left_and_right(() => {
     write_file("cut.pws", encode(drawn(["99"]))[..24])
     write_file("other.pws", encode(drawn(["99"], circumference: 70)))
     expect run_command("--thin-below 5 --map map.csv left.pws cut.pws")
@@ -72,7 +95,7 @@ test "one bad scan stops the run" with scenarios {
 }
 
 test "a refused scan leaves an earlier map as it was, wherever it's named" with scenarios {
-  with_tool(() => {
+  with_left_and_right(() => {
     expect run_command("--thin-below 5 --map map.csv right.pws").exit_code == 0
     earlier = read_file("map.csv") else panic("the first run wrote a map")
 
@@ -95,12 +118,12 @@ test "a refused scan leaves an earlier map as it was, wherever it's named" with 
 }
 
 test "a scan whose name isn't UTF-8 is refused, and an earlier map is kept" with scenarios {
-  with_tool(() => {
+  with_left_and_right(() => {
     expect run_command("--thin-below 8 --map map.csv right.pws").exit_code == 0
     earlier = read_file("map.csv") else panic("the first run wrote a map")
 
     latin = system.decode_file_name(concat(["sj", [0xf8], ".pws"]))
-    write_file(latin, sound(120, (0, 0), (10, 30), (3, 4), [(0, 1314), (5, 512)]))
+    write_file(latin, encode(ring_with_a_pit()))
     write_file("good.pws", encode(drawn(["99"], circumference: 120)))
     expect run_command("--thin-below 8 --map map.csv {each("", "good.pws")} {latin}")
       == refusal(2, `sj\x{f8}.pws: its name isn't valid UTF-8`)
@@ -127,7 +150,7 @@ type NamePart = Int where 0 <= it < 9
 test "the map has a scan's name byte for byte, unless that isn't UTF-8" (parts: [NamePart?; 3])
     with scenarios {
   name = concat(["sj", parts.filter_map(part => part).flat_map(part => name_parts[part]), ".pws"])
-  with_tool(() => {
+  with_left_and_right(() => {
     argument = system.decode_file_name(name)
     write_file(argument, encode(drawn(["9"])))
     outcome = run_command("--thin-below 8 --map map.csv {argument}")
@@ -141,7 +164,7 @@ test "the map has a scan's name byte for byte, unless that isn't UTF-8" (parts: 
 }
 
 test "a run that succeeds replaces all of an earlier map" with scenarios {
-  with_tool(() => {
+  with_left_and_right(() => {
     for arguments in ["map.csv left.pws right.pws", "map.csv right.pws", "fresh.csv right.pws"] {
       expect run_command("--thin-below 5 --map {arguments}").exit_code == 0
     }
@@ -151,7 +174,7 @@ test "a run that succeeds replaces all of an earlier map" with scenarios {
 }
 
 test "a scan is never overwritten, whether or not it's an input" with scenarios {
-  with_tool(() => {
+  with_left_and_right(() => {
     original = read_file_bytes("left.pws")
     expect run_command("--thin-below 5 --map left.pws {each("left.pws", "right.pws")}")
       == refusal(2, "--map names a scan, which would be overwritten")
@@ -162,7 +185,7 @@ test "a scan is never overwritten, whether or not it's an input" with scenarios 
 const not_a_map = "--map names a file that isn't an earlier map, and would be overwritten"
 
 test "a scan that's damaged at its start isn't overwritten, and nor are notes" with scenarios {
-  with_tool(() => {
+  with_left_and_right(() => {
     var damaged = encode(drawn(["99"]))
     damaged[3] = '2'
     write_file("damaged.pws", damaged)
@@ -179,8 +202,7 @@ const map_header =
   "along_from_mm,along_to_mm,around_from_mm,around_to_mm,state,thickness_mm,scan,line,sample"
 
 test "a map with a column of remarks isn't overwritten" with scenarios {
-  with_tool(() => {
-    write_file("coarse.pws", sound(60, (0, 0), (30, 30), (3, 2), [(5, 1288)]))
+  with_scans([("coarse.pws", screening([valid_at(3, 2, 1288)], thickness: 1280))], () => {
     remarked = "{map_header},remarks\n0,30,0,30,valid,12.80,coarse.pws,1,1,weld cap\n"
     write_file("map.csv", remarked)
     expect run_command("--thin-below 8 --map map.csv coarse.pws") == refusal(2, not_a_map)
@@ -189,8 +211,7 @@ test "a map with a column of remarks isn't overwritten" with scenarios {
 }
 
 test "a map with Windows line endings is replaced" with scenarios {
-  with_tool(() => {
-    write_file("coarse.pws", sound(60, (0, 0), (30, 30), (3, 2), [(5, 1288)]))
+  with_scans([("coarse.pws", screening([valid_at(3, 2, 1288)], thickness: 1280))], () => {
     write_file("map.csv", "{map_header}\r\n0,30,0,60,not_scanned,,,,\r\n")
     expect run_command("--thin-below 8 --map map.csv coarse.pws") == CommandResult {
       stdout: """
@@ -212,7 +233,7 @@ test "a map with Windows line endings is replaced" with scenarios {
 fn expect_replaced_only_if_a_map(contents: [u8]) {
   (line, rest) = contents.cut('\n')
   first_line = if rest is none { line } else { line.strip_suffix("\r") else line }
-  with_tool(() => {
+  with_left_and_right(() => {
     write_file("out", contents)
     outcome = run_command("--thin-below 5 --map out left.pws")
     if contents.is_empty() or first_line == map_header.bytes {
@@ -244,21 +265,21 @@ test "the header counts only as a file's whole first line, however that begins a
 }
 
 test "a map that can't be saved is an error" with scenarios {
-  with_tool(() => {
+  with_left_and_right(() => {
     expect run_command("--thin-below 5 --map gone/map.csv left.pws")
       == refusal(3, "couldn't save the map: \"gone/map.csv\": no such file or folder")
   })
 }
 
 test "whatever fails, the map is the old one or the new one" with scenarios {
-  with_tool(() => {
+  with_left_and_right(() => {
     write_file("map.csv", "{map_header}\nand the rest of an earlier map")
     check_all_or_nothing("--thin-below 5 --map map.csv left.pws right.pws")
   })
 }
 
 test "two runs at once leave one run's map" with scenarios {
-  with_tool(
+  with_left_and_right(
     () => check_concurrent(
       "--thin-below 5 --map map.csv left.pws",
       "--thin-below 5 --map map.csv right.pws",
@@ -267,7 +288,7 @@ test "two runs at once leave one run's map" with scenarios {
 }
 
 test "the limit has to be given, as a positive whole number of hundredths" with scenarios {
-  with_tool(() => {
+  with_left_and_right(() => {
     limit = each("", "--thin-below 0", "--thin-below -1", "--thin-below 4.995", "--thin-below x")
     outcome = run_command("{limit} --map map.csv left.pws")
     expect outcome.exit_code == 2 and outcome.stderr.contains("--thin-below")
@@ -275,28 +296,22 @@ test "the limit has to be given, as a positive whole number of hundredths" with 
   })
 }
 
-// A sound wall, read at 30 by 30 mm. `middle` is the reading over the pit's middle.
-fn screening(middle: Reading = :valid(1270)) -> Scan {
-  var readings = List.filled(6, Reading.valid(1270))
-  readings[3] = middle
-  Scan { ..drawn(["99", "99", "99"], spacing: 30), readings }
-}
-
 // A steep pit, read at 10 by 10 mm. Its side is 5.00, and its middle at 40, 30 gives no echo.
-fn pit() -> Scan {
-  var readings = List.filled(12, Reading.valid(1270))
-  (readings[5], readings[6]) = (:valid(500), :lost(:no_echo))
-  Scan { ..drawn(["9999", "9999", "9999"], along: 30, around: 10), readings }
+// That's under the screening's line 2, sample 2.
+fn pit(side: Odd = valid_at(2, 2, 500), middle: Odd = lost_at(2, 3)) -> Scan {
+  wall_scan(lines: 3, samples: 4, along: 30, around: 10, thickness: 1270, except: [side, middle])
 }
 
 // One more reading, which begins at the pit's middle.
 fn again(along: Length, around: Length) -> Scan {
-  Scan {
-    ..drawn(["9"], along: 40, around: 30),
-    samples: travel(:clockwise, around, 1),
-    lines: travel(:downstream, along, 1),
-    readings: [:valid(1200)],
-  }
+  wall_scan(
+    lines: 1,
+    samples: 1,
+    along: 40,
+    around: 30,
+    spacing: Spacing { along, around },
+    thickness: 1200,
+  )
 }
 
 // Joins the named scans, and returns the report's rows with a | between columns.
@@ -311,8 +326,7 @@ fn rows_for(names: Str) -> List<Text> {
 fn map_has(line: Str) -> Bool { read_file("map.csv") is some(map) and map.lines().has(line) }
 
 fn with_pit(coarse: Scan, scene: fn()) {
-  (first, second) = (encode(coarse), encode(pit()))
-  scenarios.run(main, autostart: false, files: [("coarse.pws", first), ("fine.pws", second)], scene)
+  with_scans([("coarse.pws", coarse), ("fine.pws", pit())], scene)
 }
 
 const open_pit = "P1|5.00|40, 20|40 to 50|20 to 30|10|10|100|open|fine.pws"
@@ -343,7 +357,7 @@ test "a reading clears lost contact if its size is no larger, whatever its shape
 }
 
 test "an unconfirmed place that's thin stays in its patch, and opens it" with scenarios {
-  with_pit(screening(:valid(700)), () => {
+  with_pit(screening([valid_at(2, 2, 700)]), () => {
     expect rows_for("coarse.pws fine.pws") == [
       "P1|5.00|40, 20|30 to 60|20 to 60|30|40|1000|open|coarse.pws, fine.pws",
       "R1|{lost_middle}",
@@ -353,7 +367,7 @@ test "an unconfirmed place that's thin stays in its patch, and opens it" with sc
 }
 
 test "of several lost readings, the smallest is named" with scenarios {
-  with_pit(screening(:lost(:probe_lifted)), () => {
+  with_pit(screening([lost_at(2, 2, :probe_lifted)]), () => {
     expect rows_for("coarse.pws fine.pws")
       == [open_pit, "R1|lost contact|30 to 60|50 to 60|30|10|300|coarse.pws", "R2|{lost_middle}"]
     expect map_has("40,50,30,40,no_echo,,fine.pws,2,3")
@@ -361,11 +375,8 @@ test "of several lost readings, the smallest is named" with scenarios {
 }
 
 test "an earlier map is replaced, and so is an empty file" with scenarios {
-  with_pit(screening(), () => {
-    var echoing = pit()
-    echoing.readings[5] = :valid(512)
-    echoing.readings[6] = :valid(1280)
-    write_file("fine.pws", encode(echoing))
+  echoing = pit(side: valid_at(2, 2, 512), middle: valid_at(2, 3, 1280))
+  with_scans([("coarse.pws", screening()), ("fine.pws", echoing)], () => {
     write_file(
       "map.csv",
       """
@@ -385,26 +396,6 @@ test "an earlier map is replaced, and so is an empty file" with scenarios {
   })
 }
 
-// A scan of a 12.80 mm wall. `others` are the readings that differ, each after its position.
-fn sound(
-  circumference: Length,
-  origin: (i32, u16),
-  spacing: (Length, Length),
-  counts: (Count, Count),
-  others: [(Size, Thickness)],
-) -> List<u8> {
-  var readings = List.filled(counts.0 * counts.1, Reading.valid(1280))
-  for (at, thickness) in others { readings[at] = :valid(thickness) }
-  encode(Scan {
-    circumference,
-    origin_along: origin.0,
-    origin_around: origin.1,
-    samples: travel(:clockwise, spacing.1, counts.1),
-    lines: travel(:downstream, spacing.0, counts.0),
-    readings,
-  })
-}
-
 // Returns what's printed with a plan, which has to leave the map and the report as they were.
 fn with_plan(options: Str, names: Str) -> Text {
   plain = run_command("--thin-below 8 --map plain.csv {names}")
@@ -415,10 +406,35 @@ fn with_plan(options: Str, names: Str) -> Text {
   outcome.stdout
 }
 
+// Two scans of a third of the ring, with 10 mm between them.
+fn with_a_gap(scene: fn()) {
+  first =
+    wall_scan(lines: 4, samples: 4, around: 40, circumference: 120, except: [valid_at(1, 2, 1281)])
+  second = wall_scan(
+    lines: 2,
+    samples: 4,
+    along: 50,
+    around: 40,
+    spacing: Spacing { along: 20, around: 10 },
+    circumference: 120,
+    except: [valid_at(1, 2, 1297)],
+  )
+  with_scans([("a.pws", first), ("b.pws", second)], scene)
+}
+
+// One patch is closed. The other is at the map's end, and crosses the top.
+fn ring_with_two_patches() -> Scan {
+  wall_scan(lines: 4, samples: 6, except: [
+    valid_at(1, 1, 1281),
+    valid_at(1, 2, 1282),
+    valid_at(2, 3, 256),
+    valid_at(4, 1, 512),
+    valid_at(4, 6, 512),
+  ])
+}
+
 test "a plan covers what wasn't scanned in the scope, even past the map" with scenarios {
-  with_tool(() => {
-    write_file("a.pws", sound(120, (0, 40), (10, 10), (4, 4), [(1, 1281)]))
-    write_file("b.pws", sound(120, (50, 40), (20, 10), (2, 4), [(1, 1297)]))
+  with_a_gap(() => {
     expect with_plan("--plan 50x40 --scope 0:110,40:80", "a.pws b.pws") == """
       Joined 2 scans of a pipe 120 mm around, from 0 to 90 mm along.
       Lengths are in mm and areas in mm2. Around runs clockwise from the top.
@@ -442,9 +458,7 @@ test "a plan covers what wasn't scanned in the scope, even past the map" with sc
 }
 
 test "an open patch at the map's end is followed past it, and a closed one is left" with scenarios {
-  with_tool(() => {
-    others: List<(Size, Thickness)> = [(0, 1281), (1, 1282), (8, 256), (18, 512), (23, 512)]
-    write_file("ring.pws", sound(60, (0, 0), (10, 10), (4, 6), others))
+  with_scans([("ring.pws", ring_with_two_patches())], () => {
     expect with_plan("--plan 100x40 --margin 5", "ring.pws") == """
       Joined 1 scan of a pipe 60 mm around, from 0 to 40 mm along.
       Lengths are in mm and areas in mm2. Around runs clockwise from the top.
@@ -469,9 +483,24 @@ test "an open patch at the map's end is followed past it, and a closed one is le
 }
 
 test "a scope and its jobs may cross the top" with scenarios {
-  with_tool(() => {
-    write_file("wide.pws", sound(120, (0, 100), (20, 10), (3, 4), [(1, 1282), (9, 768)]))
-    write_file("pit.pws", sound(120, (20, 10), (5, 4), (2, 3), [(1, 1305), (5, 512)]))
+  wide = wall_scan(
+    lines: 3,
+    samples: 4,
+    around: 100,
+    spacing: Spacing { along: 20, around: 10 },
+    circumference: 120,
+    except: [valid_at(1, 2, 1282), valid_at(3, 2, 768)],
+  )
+  fine = wall_scan(
+    lines: 2,
+    samples: 3,
+    along: 20,
+    around: 10,
+    spacing: Spacing { along: 5, around: 4 },
+    circumference: 120,
+    except: [valid_at(1, 2, 1305), valid_at(2, 3, 512)],
+  )
+  with_scans([("wide.pws", wide), ("pit.pws", fine)], () => {
     expect with_plan("--plan 40x50 --scope -20:60,100:20 --margin 6", "wide.pws pit.pws") == """
       Joined 2 scans of a pipe 120 mm around, from 0 to 60 mm along.
       Lengths are in mm and areas in mm2. Around runs clockwise from the top.
@@ -498,11 +527,8 @@ test "a scope and its jobs may cross the top" with scenarios {
   })
 }
 
-fn sound_ring() -> List<u8> { sound(60, (0, 0), (30, 30), (3, 2), [(1, 1305)]) }
-
 test "a scope may be far longer than the map" with scenarios {
-  with_tool(() => {
-    write_file("ring.pws", sound_ring())
+  with_scans([("ring.pws", screening([valid_at(1, 2, 1305)], thickness: 1280))], () => {
     expect with_plan("--plan 999999999x100 --scope -900000000:900000000", "ring.pws") == """
       Joined 1 scan of a pipe 60 mm around, from 0 to 90 mm along.
       Lengths are in mm and areas in mm2. Around runs clockwise from the top.
@@ -539,8 +565,7 @@ test "a plan that's refused says why, prints no report and changes no file" with
     ("--pad 0", "--pad needs --plan"),
   )
 
-  with_tool(() => {
-    write_file("ring.pws", sound_ring())
+  with_scans([("ring.pws", screening([valid_at(1, 2, 1305)], thickness: 1280))], () => {
     write_file("earlier.csv", "{map_header}\nearlier")
     for map in ["map.csv", "earlier.csv"] {
       outcome = run_command("--thin-below 8 --map {map} {options} ring.pws")
@@ -560,9 +585,9 @@ fn plan_lines(options: Str, names: Str) -> List<Text> {
 const job_headings = "Job|Along|Around|Length|Width|Due|Spacing|Patches"
 
 test "the margin is 25 mm, and nothing is tolerated, unless they're given" with scenarios {
-  with_tool(() => {
-    write_file("a.pws", encode(drawn(["4999x9"], spacing: 1, circumference: 6)))
-    write_file("b.pws", encode(drawn(["9999x9"], along: 50, spacing: 1, circumference: 6)))
+  first = drawn(["4999x9"], spacing: 1, circumference: 6)
+  second = drawn(["9999x9"], along: 50, spacing: 1, circumference: 6)
+  with_scans([("a.pws", first), ("b.pws", second)], () => {
     expect plan_lines("--plan 50x6 --scope 50:51", "a.pws b.pws")[1..] == [
       "In scope: 5 confirmed, 1 due, 0 tolerated.",
       "Jobs: 3",
@@ -574,11 +599,9 @@ test "the margin is 25 mm, and nothing is tolerated, unless they're given" with 
   })
 }
 
-// The screening with a fourth line, where the probe lifted.
-fn longer_screening() -> Scan {
-  var readings = List.filled(8, Reading.valid(1270))
-  readings[7] = :lost(:probe_lifted)
-  Scan { ..drawn(["99", "99", "99", "99"], spacing: 30), readings }
+// The probe also lifted at the end of a fourth line, well away from the pit.
+fn with_pit_and_lift(scene: fn()) {
+  with_pit(screening([lost_at(4, 2, :probe_lifted)], lines: 4), scene)
 }
 
 fn tolerating(area: Int, names: Str) -> List<Text> {
@@ -597,7 +620,7 @@ const pit_only: List<Text> = [
 ]
 
 test "lost contact is tolerated up to a size, except near an open patch" with scenarios {
-  with_pit(longer_screening(), () => {
+  with_pit_and_lift(() => {
     (names, lifted) = ("coarse.pws fine.pws", "J2|90 to 120|30 to 60|30|30|900|30x30|none")
     expect rows_for(names)
       == [open_pit, "R1|{lost_middle}", "R2|lost contact|90 to 120|30 to 60|30|30|900|coarse.pws"]
@@ -624,7 +647,7 @@ test "lost contact is tolerated up to a size, except near an open patch" with sc
 }
 
 test "a job is done once a scan that's fine enough has closed its patch" with scenarios {
-  with_pit(longer_screening(), () => {
+  with_pit_and_lift(() => {
     names = "coarse.pws fine.pws again.pws"
     write_file("again.pws", encode(again(10, 10)))
     expect rows_for(names)[0] == "P1|5.00|40, 20|40 to 50|20 to 30|10|10|100|closed|fine.pws"
@@ -633,15 +656,6 @@ test "a job is done once a scan that's fine enough has closed its patch" with sc
 
     write_file("again.pws", encode(again(10, 11)))
     expect tolerating(900, names) == pit_only
-  })
-}
-
-// Two scans with 10 mm between them.
-fn with_a_gap(scene: fn()) {
-  with_tool(() => {
-    write_file("a.pws", sound(120, (0, 40), (10, 10), (4, 4), [(1, 1281)]))
-    write_file("b.pws", sound(120, (50, 40), (20, 10), (2, 4), [(1, 1297)]))
-    scene()
   })
 }
 
@@ -695,9 +709,7 @@ test "a pad of 0 is the same as none" with scenarios {
 }
 
 test "a padded job keeps its patches, and may cross the top and the map's end" with scenarios {
-  with_tool(() => {
-    others: List<(Size, Thickness)> = [(0, 1281), (1, 1282), (8, 256), (18, 512), (23, 512)]
-    write_file("ring.pws", sound(60, (0, 0), (10, 10), (4, 6), others))
+  with_scans([("ring.pws", ring_with_two_patches())], () => {
     expect with_plan("--plan 100x40 --scope 0:40,40:20 --margin 5 --pad 3", "ring.pws") == """
       Joined 1 scan of a pipe 60 mm around, from 0 to 40 mm along.
       Lengths are in mm and areas in mm2. Around runs clockwise from the top.
@@ -721,9 +733,11 @@ test "a padded job keeps its patches, and may cross the top and the map's end" w
 }
 
 test "a pad may cross a block's edge, and the jobs keep their order" with scenarios {
-  with_tool(() => {
-    write_file("c.pws", sound(120, (0, 20), (10, 10), (2, 4), [(1, 1296)]))
-    write_file("d.pws", sound(120, (0, 80), (10, 10), (2, 4), [(1, 1299)]))
+  first =
+    wall_scan(lines: 2, samples: 4, around: 20, circumference: 120, except: [valid_at(1, 2, 1296)])
+  second =
+    wall_scan(lines: 2, samples: 4, around: 80, circumference: 120, except: [valid_at(1, 2, 1299)])
+  with_scans([("c.pws", first), ("d.pws", second)], () => {
     expect with_plan("--plan 60x60 --pad 4", "c.pws d.pws") == """
       Joined 2 scans of a pipe 120 mm around, from 0 to 20 mm along.
       Lengths are in mm and areas in mm2. Around runs clockwise from the top.
@@ -766,8 +780,10 @@ test "pads may overlap on metal that isn't due" with scenarios {
 }
 
 test "a job's spacing is lowered until whole readings fit the reach" with scenarios {
-  with_tool(() => {
-    write_file("strip.pws", sound(60, (0, 0), (10, 6), (2, 10), [(0, 1307)]))
+  strip = wall_scan(lines: 2, samples: 10, spacing: Spacing { along: 10, around: 6 }, except: [
+    valid_at(1, 1, 1307),
+  ])
+  with_scans([("strip.pws", strip)], () => {
     expect with_plan("--plan 25x40 --scope 0:70", "strip.pws") == """
       Joined 1 scan of a pipe 60 mm around, from 0 to 20 mm along.
       Lengths are in mm and areas in mm2. Around runs clockwise from the top.
@@ -793,8 +809,7 @@ test "a job's spacing is lowered until whole readings fit the reach" with scenar
 
 test "a lowered spacing is the largest that fits, and needn't divide the job or the reach"
     with scenarios {
-  with_tool(() => {
-    write_file("sjø.pws", sound(120, (0, 0), (10, 30), (3, 4), [(0, 1314), (5, 512)]))
+  with_scans([("sjø.pws", ring_with_a_pit())], () => {
     expect with_plan("--plan 25x20 --scope -23:0,0:15", "sjø.pws") == """
       Joined 1 scan of a pipe 120 mm around, from 0 to 30 mm along.
       Lengths are in mm and areas in mm2. Around runs clockwise from the top.
@@ -826,16 +841,14 @@ test "a pad stops at as many whole readings as fit the reach" with scenarios {
   })
 }
 
-// A wall of 12.70 with no echo at line 3, sample 1, and one other reading that differs.
-fn wall_with(line: Int, sample: Int, thickness: Thickness) -> Scan {
-  var wall = even_wall()
-  wall.readings[2 * 6] = :lost(:no_echo)
-  wall.readings[(line - 1) * 6 + sample - 1] = :valid(thickness)
-  wall
+// A wall of 12.70 that's 50 mm long.
+fn short_wall(except: [Odd]) -> Scan {
+  wall_scan(lines: 5, samples: 6, thickness: 1270, except: except)
 }
 
-fn even_wall() -> Scan {
-  Scan { ..drawn(List.filled(5, "999999")), readings: List.filled(30, :valid(1270)) }
+// The wall gives no echo at line 3, sample 1, and has one other reading that differs.
+fn with_a_speck(other: Odd, scene: fn()) {
+  with_scans([("wall.pws", short_wall([lost_at(3, 1), other]))], scene)
 }
 
 fn one_job(areas: Str, job: Str) -> List<Text> {
@@ -846,8 +859,7 @@ const all_tolerated: List<Text> = ["In scope: 2900 confirmed, 0 due, 100 tolerat
 
 test "lost contact that touches a nearly thin wall is due, even across the top" with scenarios {
   (rim, patches) = each((810, "none"), (899, "none"), (500, "P1"))
-  with_tool(() => {
-    write_file("wall.pws", encode(wall_with(2, 6, u16(rim))))
+  with_a_speck(valid_at(2, 6, u16(rim)), () => {
     expect tolerating(100, "wall.pws")[1..] == one_job(
       "2900 confirmed, 100 due, 0 tolerated",
       "J1|20 to 30|0 to 10|10|10|100|10x10|{patches}",
@@ -857,34 +869,30 @@ test "lost contact that touches a nearly thin wall is due, even across the top" 
 
 test "lost contact by a nearly thin wall is due only in the scope, wherever that wall is"
     with scenarios {
-  with_tool(() => {
-    write_file("wall.pws", encode(wall_with(2, 6, 810)))
+  with_a_speck(valid_at(2, 6, 810), () => {
     expect plan_lines("--plan 60x60 --margin 4 --tolerate 100 --scope 25:50", "wall.pws")[1..]
       == one_job("1450 confirmed, 50 due, 0 tolerated", "J1|25 to 30|0 to 10|5|10|50|10x10|none")
   })
 }
 
 test "lost contact is tolerated unless it touches a wall under the limit plus 1 mm" with scenarios {
-  with_tool(() => {
-    write_file("wall.pws", encode(each(wall_with(2, 6, 900), wall_with(3, 3, 810))))
+  with_a_speck(each(valid_at(2, 6, 900), valid_at(3, 3, 810)), () => {
     expect tolerating(100, "wall.pws")[1..] == all_tolerated
   })
 }
 
 test "lost contact that holds a nearly thin wall is due" with scenarios {
-  with_tool(() => {
-    spot = drawn(["99", "99"], along: 20, around: 20, spacing: 5)
-    write_file("spot.pws", encode(Scan { ..spot, readings: List.filled(4, :lost(:no_echo)) }))
+  spot = Scan {
+    ..drawn(["99", "99"], along: 20, around: 20, spacing: 5),
+    readings: List.filled(4, :lost(:no_echo)),
+  }
 
-    var wall = even_wall()
-    wall.readings[2 * 6 + 2] = :valid(850)
-    write_file("wall.pws", encode(wall))
+  with_scans([("wall.pws", short_wall([valid_at(3, 3, 850)])), ("spot.pws", spot)], () => {
     expect tolerating(100, "wall.pws spot.pws")[1..]
       == one_job("2900 confirmed, 100 due, 0 tolerated", "J1|20 to 30|20 to 30|10|10|100|5x5|none")
     expect map_has("20,25,20,30,unconfirmed,8.50,wall.pws,3,3")
 
-    wall.readings[2 * 6 + 2] = :valid(900)
-    write_file("wall.pws", encode(wall))
+    write_file("wall.pws", encode(short_wall([valid_at(3, 3, 900)])))
     expect tolerating(100, "wall.pws spot.pws")[1..] == all_tolerated
   })
 }
