@@ -2,7 +2,7 @@
 // that's refused, and each main_*.tests file has another subject.
 import system
 import server/scenarios { CommandResult, read_file, run_command, write_file }
-import ./helpers { Odd, columns, drawn, encode, valid_at, wall_scan }
+import ./helpers { Odd, columns, drawn, encode, travel, valid_at, wall_scan }
 import ./scan { Count, Scan, Spacing, Thickness }
 
 // Runs a test's commands on a machine that has these scans, each in a file of the given name.
@@ -33,6 +33,36 @@ pub fn ring_with_a_pit() -> Scan {
     circumference: 120,
     except: [valid_at(1, 1, 1314), valid_at(2, 2, 512)],
   )
+}
+
+// A ring of pipe 30 mm long, with a hole between two readings of 5.12.
+fn ring_with_a_hole() -> Scan {
+  wall_scan(lines: 3, samples: 6, except: [
+    valid_at(1, 2, 1301),
+    valid_at(2, 2, 512),
+    valid_at(2, 4, 0),
+    valid_at(2, 5, 512),
+  ])
+}
+
+// Its samples run upstream and its lines counterclockwise. Each line's second sample is in a
+// groove.
+fn swept_backward() -> Scan {
+  groove = List.filled_by(6, at => valid_at(at + 1, 2, 768))
+  others = [valid_at(1, 3, 1288), valid_at(1, 5, 512), valid_at(6, 4, 256)]
+  Scan {
+    ..wall_scan(lines: 6, samples: 6, along: 60, except: groove + others),
+    samples: travel(:upstream, 10, 6),
+    lines: travel(:counterclockwise, 10, 6),
+  }
+}
+
+// A ring of a wider pipe, with a patch at its downstream end.
+pub fn ring_with_an_open_patch() -> Scan {
+  wall_scan(lines: 4, samples: 12, circumference: 120, except: [
+    valid_at(1, 2, 1283),
+    valid_at(4, 1, 512),
+  ])
 }
 
 pub fn refusal(exit_code: Int, message: Str) -> CommandResult {
@@ -92,6 +122,84 @@ test "writes the combined map, and prints the report" with scenarios {
   })
 }
 
+test "a scan that's swept backward has its patches in the right places" with scenarios {
+  with_scans([("back.pws", swept_backward())], () => {
+    expect run_command("--thin-below 8 --map map.csv back.pws") == CommandResult {
+      stdout: """
+        Joined 1 scan of a pipe 60 mm around, from 0 to 60 mm along.
+        Lengths are in mm and areas in mm2. Around runs clockwise from the top.
+
+        Patches thinner than 8.00 mm: 2
+        Patch  Thinnest  At     Along     Around             Length  Width  Area  Edge    Scans
+        P1         2.56  20, 0  10 to 30  50 over top to 10      20     20   200  closed  back.pws
+        P2         7.68  40, 0  40 to 50  all the way            10     60   600  closed  back.pws
+
+        Areas that need another scan: 0
+
+        """,
+    }
+  })
+}
+
+test "scans that overlap themselves and each other keep the thinnest readings" with scenarios {
+  twice = wall_scan(lines: 3, samples: 12, except: [
+    valid_at(1, 2, 1283),
+    valid_at(2, 2, 768),
+    valid_at(2, 5, 256),
+    valid_at(2, 8, 512),
+  ])
+  weld = wall_scan(
+    lines: 1,
+    samples: 7,
+    along: 10,
+    around: 15,
+    spacing: Spacing { along: 10, around: 5 },
+    except: [valid_at(1, 1, 256), valid_at(1, 3, 1296), valid_at(1, 6, 256), valid_at(1, 7, 256)],
+  )
+  with_scans([("twice.pws", twice), ("weld,2.pws", weld)], () => {
+    expect run_command("--thin-below 8 --map map.csv twice.pws weld,2.pws") == CommandResult {
+      stdout: """
+        Joined 2 scans of a pipe 60 mm around, from 0 to 30 mm along.
+        Lengths are in mm and areas in mm2. Around runs clockwise from the top.
+
+        Patches thinner than 8.00 mm: 2
+        Patch  Thinnest  At      Along     Around    Length  Width  Area  Edge    Scans
+        P1         2.56  10, 15  10 to 20  10 to 20      10     10   100  closed  twice.pws, weld,2.pws
+        P2         2.56  10, 40  10 to 20  40 to 50      10     10   100  closed  twice.pws
+
+        Areas that need another scan: 0
+
+        """,
+    }
+
+    expect map_has("10,20,10,15,valid,5.12,twice.pws,2,8")
+    expect map_has(`10,20,15,20,valid,2.56,"weld,2.pws",1,1`)
+    expect map_has("10,20,40,50,valid,2.56,twice.pws,2,5")
+  })
+}
+
+test "the limit may have a third decimal only if that's 0" with scenarios {
+  with_scans([("hole.pws", ring_with_a_hole())], () => {
+    refused = run_command("--thin-below 5.125 --map map.csv hole.pws")
+    expect refused.exit_code == 2 and refused.stdout == "" and refused.stderr.contains("thin-below")
+    expect read_file("map.csv") is none
+
+    expect run_command("--thin-below 5.120 --map map.csv hole.pws") == CommandResult {
+      stdout: """
+        Joined 1 scan of a pipe 60 mm around, from 0 to 30 mm along.
+        Lengths are in mm and areas in mm2. Around runs clockwise from the top.
+
+        Patches thinner than 5.12 mm: 1
+        Patch  Thinnest  At      Along     Around    Length  Width  Area  Edge    Scans
+        P1         0.00  10, 30  10 to 20  30 to 40      10     10   100  closed  hole.pws
+
+        Areas that need another scan: 0
+
+        """,
+    }
+  })
+}
+
 test "the limit has to be given, as a positive whole number of hundredths" with scenarios {
   with_left_and_right(() => {
     limit = each("", "--thin-below 0", "--thin-below -1", "--thin-below 4.995", "--thin-below x")
@@ -111,6 +219,21 @@ test "one bad scan stops the run" with scenarios {
       == refusal(1, "other.pws: its circumference is 70 mm, but that of left.pws is 60 mm")
     expect run_command("--thin-below 5 --map map.csv left.pws gone.pws")
       == refusal(2, "\"gone.pws\": no such file or folder")
+    expect read_file("map.csv") is none
+  })
+}
+
+test "a wrong checksum or another circumference is refused, and no map is made" with scenarios {
+  (back, hole, end) = (swept_backward(), ring_with_a_hole(), ring_with_an_open_patch())
+  with_scans([("back.pws", back), ("hole.pws", hole), ("end.pws", end)], () => {
+    expect run_command("--thin-below 8 --map map.csv hole.pws end.pws")
+      == refusal(1, "end.pws: its circumference is 120 mm, but that of hole.pws is 60 mm")
+
+    var flipped = encode(hole)
+    flipped[24] ^= 1
+    write_file("hole.pws", flipped)
+    expect run_command("--thin-below 8 --map map.csv back.pws hole.pws")
+      == refusal(1, "hole.pws: its checksum is wrong")
     expect read_file("map.csv") is none
   })
 }

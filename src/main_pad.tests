@@ -3,6 +3,7 @@ import server/scenarios
 import ./helpers { valid_at, wall_scan }
 import ./main { with_scans }
 import ./main_plan { plan_lines, ring_with_two_patches, with_a_gap, with_plan }
+import ./scan { Spacing }
 
 const before_the_gaps_job = """
   Joined 2 scans of a pipe 120 mm around, from 0 to 90 mm along.
@@ -132,5 +133,37 @@ test "a pad stops at as many whole readings as fit the reach" with scenarios {
         J1   35 to 55  35 to 85      20     50  400  20x10    none
 
         """
+  })
+}
+
+test "a pad's odd millimeter goes clockwise, and jobs that meet have no pad between"
+    with scenarios {
+  strip = wall_scan(
+    lines: 1,
+    samples: 40,
+    around: 40,
+    spacing: Spacing { along: 10, around: 1 },
+    circumference: 120,
+    except: [valid_at(1, 2, 1313)],
+  )
+  with_scans([("strip.pws", strip)], () => {
+    expect with_plan("--plan 30x43 --scope 0:45,40:80 --pad 5", "strip.pws") == """
+      Joined 1 scan of a pipe 120 mm around, from 0 to 10 mm along.
+      Lengths are in mm and areas in mm2. Around runs clockwise from the top.
+
+      Patches thinner than 8.00 mm: 0
+
+      Areas that need another scan: 1
+      Rescan  Reason       Along    Around             Length  Width  Area  Scans
+      R1      not scanned  0 to 10  80 over top to 40      10     80   800
+
+      Scope: 0 to 45 along, 40 to 80 around.
+      In scope: 400 confirmed, 1400 due, 0 tolerated.
+      Jobs: 2
+      Job  Along     Around    Length  Width  Due  Spacing  Patches
+      J1   5 to 30   39 to 82      25     43  800  10x1     none
+      J2   30 to 50  39 to 82      20     43  600  10x1     none
+
+      """
   })
 }

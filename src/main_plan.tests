@@ -1,7 +1,7 @@
 // What --plan prints, with its scope and its margin, and when it's refused.
 import server/scenarios { read_file, run_command, write_file }
 import ./helpers { columns, drawn, valid_at, wall_scan }
-import ./main { map_header, ring_with_a_pit, screening, with_scans }
+import ./main { map_header, ring_with_a_pit, ring_with_an_open_patch, screening, with_scans }
 import ./scan { Scan, Spacing }
 
 // Returns what's printed with a plan, which has to leave the map and the report as they were.
@@ -138,6 +138,29 @@ test "a scope and its jobs may cross the top" with scenarios {
       J1   -20 to 20  100 over top to 28      40     48  808  5x4      P1
       J2   20 to 36   20 to 28                16      8  108  5x4      P1
       J3   60 to 66   104 over top to 6        6     22  132  20x10    P2
+
+      """
+  })
+}
+
+test "the margin around an open patch is due even outside the scope" with scenarios {
+  with_scans([("end.pws", ring_with_an_open_patch())], () => {
+    expect with_plan("--plan 100x120 --scope 0:40,60:20", "end.pws") == """
+      Joined 1 scan of a pipe 120 mm around, from 0 to 40 mm along.
+      Lengths are in mm and areas in mm2. Around runs clockwise from the top.
+
+      Patches thinner than 8.00 mm: 1
+      Patch  Thinnest  At     Along     Around   Length  Width  Area  Edge  Scans
+      P1         5.12  30, 0  30 to 40  0 to 10      10     10   100  open  end.pws
+      An open patch touches metal that wasn't measured, so it may be larger.
+
+      Areas that need another scan: 0
+
+      Scope: 0 to 40 along, 60 over top to 20 around.
+      In scope: 3200 confirmed, 0 due, 0 tolerated.
+      Jobs: 1
+      Job  Along     Around             Length  Width   Due  Spacing  Patches
+      J1   40 to 65  95 over top to 35      25     60  1500  10x10    P1
 
       """
   })
