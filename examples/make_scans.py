@@ -1,15 +1,28 @@
 """Writes four made-up scans of a 12-inch pipe into the current folder."""
+import array
 import math
 import struct
+import sys
 import zlib
 
 DOWNSTREAM, UPSTREAM, CLOCKWISE, COUNTERCLOCKWISE = range(4)
-NO_COUPLING = 0xFFFF
+NO_COUPLING, NO_ECHO = 0xFFFF, 0xFFFE
 CIRCUMFERENCE = 1018
 
 
-def write_scan(path, origin, samples, lines, probe):
-    """`samples` and `lines` are each (direction, spacing, count).
+def write_scan(path, circumference, origin, samples, lines, readings):
+    """`origin` is (along, around). `samples` and `lines` are each (direction, spacing, count)."""
+    words = array.array("H", readings)
+    if sys.byteorder == "big":
+        words.byteswap()
+    body = struct.pack("<4sHiHBHHBHH", b"PWS1", circumference, *origin, *samples, *lines)
+    body += words.tobytes()
+    with open(path, "wb") as file:
+        file.write(body + struct.pack("<I", zlib.crc32(body)))
+
+
+def scan_wall(path, origin, samples, lines, probe):
+    """Writes a scan of the 12-inch pipe.
 
     `probe(along, around)` gives the reading at the middle of each step.
     """
@@ -22,10 +35,7 @@ def write_scan(path, origin, samples, lines, probe):
                 position[direction >= CLOCKWISE] += sign * (step + 0.5) * spacing
             readings.append(probe(position[0], position[1] % CIRCUMFERENCE))
 
-    body = struct.pack("<4sHiHBHHBHH", b"PWS1", CIRCUMFERENCE, *origin, *samples, *lines)
-    body += struct.pack(f"<{len(readings)}H", *readings)
-    with open(path, "wb") as file:
-        file.write(body + struct.pack("<I", zlib.crc32(body)))
+    write_scan(path, CIRCUMFERENCE, origin, samples, lines, readings)
 
 
 def wall(along, around):
@@ -44,7 +54,7 @@ def scaly_wall(along, around):
 
 
 if __name__ == "__main__":
-    write_scan("right.pws", (0, 0), (CLOCKWISE, 5, 80), (DOWNSTREAM, 5, 60), scaly_wall)
-    write_scan("bottom.pws", (300, 380), (UPSTREAM, 4, 75), (CLOCKWISE, 4, 70), scaly_wall)
-    write_scan("left.pws", (0, 10), (COUNTERCLOCKWISE, 6, 64), (DOWNSTREAM, 10, 28), scaly_wall)
-    write_scan("rescan.pws", (90, 490), (CLOCKWISE, 2, 40), (DOWNSTREAM, 2, 30), wall)
+    scan_wall("right.pws", (0, 0), (CLOCKWISE, 5, 80), (DOWNSTREAM, 5, 60), scaly_wall)
+    scan_wall("bottom.pws", (300, 380), (UPSTREAM, 4, 75), (CLOCKWISE, 4, 70), scaly_wall)
+    scan_wall("left.pws", (0, 10), (COUNTERCLOCKWISE, 6, 64), (DOWNSTREAM, 10, 28), scaly_wall)
+    scan_wall("rescan.pws", (90, 490), (CLOCKWISE, 2, 40), (DOWNSTREAM, 2, 30), wall)

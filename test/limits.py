@@ -2,20 +2,10 @@
 """Runs the built program at the limits of the scan format, and checks every line that it writes."""
 import os
 import re
-import struct
 import subprocess
-import zlib
 
-DOWNSTREAM, UPSTREAM, CLOCKWISE, COUNTERCLOCKWISE = range(4)
-MOST = 0xFFFF  # The largest circumference, spacing and count.
-THICKEST, NO_ECHO = 0xFEFF, 0xFFFE
-
-
-def write_scan(name, circumference, origin, samples, lines, words):
-    body = struct.pack("<4sHiHBHHBHH", b"PWS1", circumference, *origin, *samples, *lines)
-    body += struct.pack(f"<{len(words)}H", *words)
-    with open(name, "wb") as file:
-        file.write(body + struct.pack("<I", zlib.crc32(body)))
+from scans import CLOCKWISE, COUNTERCLOCKWISE, DOWNSTREAM, UPSTREAM
+from scans import MOST, NO_ECHO, THICKEST, write_scan
 
 
 def map_line(along, around, word, name, line, sample):

@@ -7,13 +7,10 @@ change nothing.
 import itertools
 import os
 import subprocess
-import sys
 import tempfile
 from pathlib import Path
 
-sys.dont_write_bytecode = True
-sys.path.insert(0, os.path.join(os.path.dirname(__file__), "..", "examples"))
-from make_scans import CLOCKWISE, DOWNSTREAM, write_scan
+from scans import CLOCKWISE, DOWNSTREAM, scan_wall
 
 HEADER = "along_from_mm,along_to_mm,around_from_mm,around_to_mm,state,thickness_mm,scan,line,sample\n"
 
@@ -31,7 +28,7 @@ FILES = {
 
 
 def set_up():
-    write_scan("scan", (0, 0), (CLOCKWISE, 10, 2), (DOWNSTREAM, 10, 2), lambda *_: 400)
+    scan_wall("scan", (0, 0), (CLOCKWISE, 10, 2), (DOWNSTREAM, 10, 2), lambda *_: 400)
     os.mkdir("folder")
     for name in "a", "folder/a":
         Path(name).write_text(HEADER + "earlier\n")

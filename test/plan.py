@@ -3,21 +3,11 @@
 import os
 import random
 import re
-import struct
 import subprocess
-import zlib
 
-DOWNSTREAM, UPSTREAM, CLOCKWISE, COUNTERCLOCKWISE = range(4)
-MOST = 0xFFFF  # The largest circumference, spacing and count.
+from scans import CLOCKWISE, DOWNSTREAM, MOST, NO_ECHO, write_scan
+
 NINES = 999_999_999
-NO_ECHO = 0xFFFE
-
-
-def write_scan(name, circumference, origin, samples, lines, words):
-    body = struct.pack("<4sHiHBHHBHH", b"PWS1", circumference, *origin, *samples, *lines)
-    body += struct.pack(f"<{len(words)}H", *words)
-    with open(name, "wb") as file:
-        file.write(body + struct.pack("<I", zlib.crc32(body)))
 
 
 def run(arguments):

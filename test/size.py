@@ -3,11 +3,8 @@
 import os
 import re
 import subprocess
-import sys
 
-sys.dont_write_bytecode = True
-sys.path.insert(0, os.path.join(os.path.dirname(__file__), "..", "examples"))
-from make_scans import CLOCKWISE, DOWNSTREAM, write_scan
+from scans import CLOCKWISE, DOWNSTREAM, scan_wall
 
 
 def grooved(_along, around):
@@ -21,7 +18,7 @@ for meter in range(12):
     for strip in range(4):
         names.append(f"{meter}-{strip}.pws")
         origin = (meter * 1000 + strip, strip * 253 + meter % 4)
-        write_scan(names[-1], origin, (CLOCKWISE, 4, 70), (DOWNSTREAM, 4, 260), grooved)
+        scan_wall(names[-1], origin, (CLOCKWISE, 4, 70), (DOWNSTREAM, 4, 260), grooved)
 
 command = [os.environ["PROGRAM"], "--thin-below", "8", "--map", "map.csv", *names]
 report = subprocess.run(command, check=True, stdout=subprocess.PIPE, text=True).stdout

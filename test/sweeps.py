@@ -1,13 +1,13 @@
 #!/usr/bin/env python3
 """Checks that a large scan takes about as long whichever way it's swept, and gives the same report."""
+import array
 import os
 import resource
-import struct
 import subprocess
-import zlib
 
-DOWNSTREAM, UPSTREAM, CLOCKWISE, COUNTERCLOCKWISE = range(4)
-LENGTH, CIRCUMFERENCE = 12_000, 1018
+from scans import CIRCUMFERENCE, CLOCKWISE, DOWNSTREAM, UPSTREAM, write_scan
+
+LENGTH = 12_000
 USUAL = (CLOCKWISE, DOWNSTREAM)  # The directions of the samples, and of the lines.
 MOST_RATIO = 1.5
 TRIES = 4
@@ -15,12 +15,10 @@ TRIES = 4
 
 def run(sweep, word):
     """Returns the processor's seconds and the report, for an even wall at 1 by 1 mm."""
-    body = struct.pack("<4sHiH", b"PWS1", CIRCUMFERENCE, LENGTH if UPSTREAM in sweep else 0, 0)
-    for direction in sweep:
-        body += struct.pack("<BHH", direction, 1, CIRCUMFERENCE if direction >= CLOCKWISE else LENGTH)
-    body += struct.pack("<H", word) * (LENGTH * CIRCUMFERENCE)
-    with open("wall.pws", "wb") as file:
-        file.write(body + struct.pack("<I", zlib.crc32(body)))
+    origin = (LENGTH if UPSTREAM in sweep else 0, 0)
+    samples, lines = [(way, 1, CIRCUMFERENCE if way >= CLOCKWISE else LENGTH) for way in sweep]
+    readings = array.array("H", [word]) * (LENGTH * CIRCUMFERENCE)
+    write_scan("wall.pws", CIRCUMFERENCE, origin, samples, lines, readings)
 
     command = [os.environ["PROGRAM"], "--thin-below", "8", "--map", os.devnull, "wall.pws"]
     before = resource.getrusage(resource.RUSAGE_CHILDREN).ru_utime
