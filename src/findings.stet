@@ -152,7 +152,7 @@ pub fn rescans(map: Mosaic) -> Rescans {
 
   Rescans {
     lost_contact: gaps(map, cells_where(map, cell => state_of(cell) == :lost_contact)),
-    not_scanned: gaps(map, cells_where(map, cell => state_of(cell) == :blank)),
+    not_scanned: gaps(map, cells_where(map, cell => cell is none)),
   }
 }
 

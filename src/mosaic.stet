@@ -21,7 +21,7 @@ pub type Mosaic { pub readonly grid: Grid, pub readonly cells: List<List<Entry?>
 
 // Only a confirmed cell needs no other scan. One with lost contact may also have a valid reading,
 // which is too coarse to clear it.
-pub type CellState = blank | lost_contact | confirmed
+pub type CellState = confirmed | lost_contact | blank
 
 pub fn state_of(cell: Entry?) -> CellState {
   entry = cell else return :blank

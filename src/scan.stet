@@ -91,8 +91,9 @@ pub fn Span.common(self, other: Span) -> Span {
 // A stretch around the pipe. `past_top` is empty unless it carries on over the top.
 pub data Arc { before_top: Span, past_top: Span }
 
-// Runs clockwise for `width` from `from`, and is split at the top.
-pub fn Arc.new(from: Int, width: Int, circumference: Length) -> Arc {
+// Runs clockwise for `width` from `from`, and is split at the top. This is inline so that placing a
+// reading needs no test for overflow.
+pub inline fn Arc.new(from: Int, width: Int, circumference: Length) -> Arc {
   to = from + width
   Arc {
     before_top: Span { from, to: min(to, circumference) },
