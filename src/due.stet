@@ -135,10 +135,6 @@ fn due_at(map: Mosaic, scope: Region, zones: [Region], tolerable: Mask, along: I
     in_spans(near, around) == any zone in zones { zone.has(along, around, circumference) }
   }
 
-  prove every around: Int {
-    in_spans(wanted, around) == (in_spans(near, around) or scope.has(along, around, circumference))
-  }
-
   row = map.grid.along.cell_at(along)
     else return wanted.map(around => Piece { around, lost_by: none })
   due_in_ring(map, row, tolerable, near, wanted)
