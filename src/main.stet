@@ -62,6 +62,8 @@ table exit_code(failure: Failure) -> u8 {
 
 // A file's `text` won't do, since that has stand-ins for some bytes, and would name another file.
 fn name_of(file: cli.File) -> Text {
+  claim if succeeds { result.bytes == file.setting().exact_bytes() }
+
   bytes = file.setting().exact_bytes()
   bytes.into_text() else fail Failure.unusable_file("{file}: its name isn't valid UTF-8")
 }
